@@ -2,23 +2,44 @@
 import cli
 import io
 import settings
+import system
+import time
+import zone
 import ./fields { Email, Line }
 import ./overview
-import ./register { Artwork, Lender }
+import ./register { Artwork, Finding, Lender, Register }
 import ./store
 
 // Records changes in the condition of borrowed artworks, and emails them to the lenders.
 type Command =
   | lender(name: Line, email: Email)  // add a lender, or change its registrar's address
-  | artwork(artwork: Line, Loan)      // add a borrowed artwork, under your own number for it
-  | list                              // list the lenders and their artworks
+  | artwork(artwork: Line, Loan)  // add a borrowed artwork, under your own number for it
+  | record(artwork: Line, photos: List<cli.File>, Details)  // record a change in its condition
+  | attach(artwork: Line, change: Size, photos: Photos)  // add photos to a change
+  | detach(artwork: Line, change: Size, photo: Line)  // take a photo out of a change, by its name
+  | discard(artwork: Line, change: Size)  // take back a change that was recorded by mistake
+  | show(artwork: Line)  // print an artwork's changes
+  | list  // list the lenders and their artworks
 
 data Loan {
   title: Line,   // the artwork's title
   lender: Line,  // the name of its lender
 }
 
+data Details {
+  what: Line,        // a short description, such as "new crack"
+  location: Line,    // where it is on the object
+  date: time.Date?,  // when it was noticed, if not today
+}
+
+type Photos = List<cli.File> where it.size > 0
+
 Command is cli.Cli
+
+Details is cli.Cli {
+  what as "--what TEXT", location as "--where TEXT", date as "--date YYYY-MM-DD"
+}
+
 Loan is cli.Cli { title as "--title TEXT", lender as "--lender NAME" }
 
 fn run(command: Command, folder: Path) {
@@ -32,7 +53,46 @@ fn run(command: Command, folder: Path) {
       store.update(folder, (edit register) => register.add_artwork(loan.lender, artwork))
       Console.print("Added {code}.")
     }
+    :record(code, photos, details) => record(folder, code, photos, details)
+    :attach(code, number, photos) => {
+      store.update(folder, (edit register) => attach(folder, edit register, code, number, photos))
+      Console.print("Attached {photos.size.with_noun("photo", "photos")} to change {number}.")
+    }
+    :detach(code, number, name) => {
+      store.update(folder, (edit register) => register.detach(code, number, name))
+      Console.print("Took {name} out of change {number}.")
+    }
+    :discard(code, number) => {
+      store.update(folder, (edit register) => register.discard(code, number))
+      Console.print("Discarded change {number}.")
+    }
+    :show(code) => {
+      (lender, file) = store.load(folder).loan(code)
+      io.write_stdout(overview.one_loan(lender, file))
+    }
     :list => io.write_stdout(overview.all_loans(store.load(folder).tree()))
+  }
+}
+
+fn record(folder: Path, code: Str, photos: [cli.File], details: Details) {
+  finding = Finding {
+    noticed: details.date else zone.local(system.time_zone()).to_local(Clock.now()).date,
+    description: details.what,
+    location: details.location,
+  }
+
+  var number: Size = 0
+  store.update(folder, (edit register) => {
+    number = register.record(code, finding)
+    attach(folder, edit register, code, number, photos)
+  })
+
+  Console.print("Recorded change {number}, with {photos.size.with_noun("photo", "photos")}.")
+}
+
+fn attach(folder: Path, edit register: Register, code: Str, number: Size, photos: [cli.File]) {
+  for photo in photos {
+    register.attach(code, number, store.keep_photo(folder, photo.path()))
   }
 }
 

@@ -6,7 +6,8 @@ import server/scenarios {
 // Runs `scene` on a machine whose register has one lender, and its artwork L1.
 fn with_loan(scene: fn()) {
   settings: [Str] = ["CONDITION_DATA=data"]
-  scenarios.run(main, autostart: false, settings: settings, () => {
+  files: [(Str, [u8])] = [("a.jpg", "first"), ("b.png", "second"), ("old/a.jpg", "third")]
+  scenarios.run(main, autostart: false, settings: settings, files: files, () => {
     _ = output_of("lender 'Musée Nord' ines@nord.example")
     _ = output_of("artwork L1 --title 'Harbour at Dusk' --lender 'Musée Nord'")
     scene()
@@ -53,6 +54,54 @@ test "a lender or an artwork that makes no sense is refused" with scenarios {
   })
 }
 
+const crack = "record L1 --what 'New crack' --where 'Lower left' --date 2027-01-05"
+
+test "changes are recorded with their photos, and can be corrected" with scenarios {
+  with_loan(() => {
+    expect output_of("{crack} a.jpg") == "Recorded change 1, with 1 photo.\n"
+    expect output_of("{crack} b.png") == "Recorded change 2, with 1 photo.\n"
+    expect output_of("discard L1 2") == "Discarded change 2.\n"
+    expect output_of("record L1 --what Dent --where Frame --date 2027-01-06")
+      == "Recorded change 3, with 0 photos.\n"
+    expect output_of("detach L1 1 a.jpg") == "Took a.jpg out of change 1.\n"
+    expect output_of("attach L1 1 b.png old/a.jpg") == "Attached 2 photos to change 1.\n"
+    expect output_of("show l1") == """
+      L1: Harbour at Dusk
+      Lent by Musée Nord <ines@nord.example>
+
+      Change 1, noticed 2027-01-05
+        What:  New crack
+        Where: Lower left
+        Photo: a.jpg (5 bytes)
+        Photo: b.png (6 bytes)
+
+      Change 3, noticed 2027-01-06
+        What:  Dent
+        Where: Frame
+
+      """
+  })
+}
+
+test "a change is never recorded without one of its photos" with scenarios {
+  with_loan(() => {
+    write_file("empty.jpg", "")
+    expect refusal_of("{crack} a.jpg gone.jpg") == `"gone.jpg": no such file or folder`
+    expect refusal_of("{crack} a.jpg empty.jpg") == `"empty.jpg" is empty, so it isn't a photo`
+    expect refusal_of("{crack} a.jpg old/a.jpg") == "a change can't have two photos named a.jpg"
+    expect not output_of("show L1").contains("Change")
+  })
+}
+
+test "an artwork, a change or a photo that isn't there is named" with scenarios {
+  with_loan(() => {
+    _ = output_of("{crack} a.jpg")
+    expect refusal_of("show L9") == "there is no artwork L9"
+    expect refusal_of("attach L1 2 b.png") == "that artwork has no change 2"
+    expect refusal_of("detach L1 1 b.png") == "that change has no photo b.png"
+  })
+}
+
 test "a damaged register is reported, and isn't overwritten" with scenarios {
   with_loan(() => {
     write_file("data/register.json", `{"lenders": [`)
@@ -65,15 +114,25 @@ test "a damaged register is reported, and isn't overwritten" with scenarios {
 table Edit | arguments: Str {
   lender   | "lender Tate tom@tate.example"
   artwork  | "artwork L2 --title Vase --lender 'Musée Nord'"
+  record   | "record L1 --what Dent --where Frame --date 2027-01-06 a.jpg b.png"
+  attach   | "attach L1 1 b.png"
+  detach   | "detach L1 1 a.jpg"
+  discard  | "discard L1 1"
 }
 
-const reads: List<Text> = ["list"]
+const reads: List<Text> = ["list", "show L1"]
 
 test "two commands at once act as if one ran after the other" (first: Edit, second: Edit)
     with scenarios {
-  with_loan(() => check_concurrent(first.arguments, second.arguments, reads: reads))
+  with_loan(() => {
+    _ = output_of("{crack} a.jpg")
+    check_concurrent(first.arguments, second.arguments, reads: reads)
+  })
 }
 
 test "whatever fails, a command happens completely or not at all" with scenarios {
-  with_loan(() => check_all_or_nothing(each(Edit.all).arguments, reads: reads))
+  with_loan(() => {
+    _ = output_of("{crack} a.jpg")
+    check_all_or_nothing(each(Edit.all).arguments, reads: reads)
+  })
 }

@@ -1,6 +1,6 @@
 // What the registrar sees of the register.
 import unicode
-import ./register { Tree }
+import ./register { ArtworkFile, Entry, Lender, Tree }
 
 // Lists each lender, with its artworks below it.
 pub fn all_loans(tree: Tree) -> Text {
@@ -10,6 +10,23 @@ pub fn all_loans(tree: Tree) -> Text {
     rows: List<List<Text>> =
       file.artworks.map(loan => ["  {loan.artwork.code}", loan.artwork.title])
     text.add(unicode.format_table(rows, []))
+  }
+
+  text
+}
+
+pub fn one_loan(lender: Lender, file: ArtworkFile) -> Text {
+  var text = "{file.artwork.code}: {file.artwork.title}\nLent by {lender.name} <{lender.email}>\n"
+  for entry in file.entries { text.add("\n{describe_entry(entry)}") }
+  text
+}
+
+fn describe_entry(entry: Entry) -> Text {
+  finding = entry.change.finding
+  var text = "Change {entry.change.number}, noticed {finding.noticed}\n"
+  text.add("  What:  {finding.description}\n  Where: {finding.location}\n")
+  for photo in entry.photos {
+    text.add("  Photo: {photo.name} ({photo.size.with_commas()} bytes)\n")
   }
 
   text

@@ -1,21 +1,43 @@
-// The register: lenders, and the artworks that they've lent.
+// The register: lenders, the artworks that they've lent, each artwork's changes in condition, and
+// each change's photos.
 import idmap { Groups, Id, IdMap }
 import json { Json }
+import time
 import ./fields { Email, Line, is_same_name }
 
 pub data Lender { name: Line, email: Email }
 
-// `code` is the borrower's own number for the object, such as L.2027.4.
-pub data Artwork { code: Line, title: Line }
+// `code` is the borrower's own number for the object, such as L.2027.4. `changes_recorded` counts
+// discarded changes too, so that a number is never given out again.
+pub data Artwork { code: Line, title: Line, changes_recorded: Size = 0 }
+
+pub data Finding { noticed: time.Date, description: Line, location: Line }
+pub data Change { number: Size, finding: Finding }
+
+// `digest` is the SHA-256 of the photo, which names its copy in the data folder.
+pub data Photo { name: Line, digest: Text, size: Size }
 
 pub type Register {
   lenders: IdMap<Lender> = IdMap.new(),
   artworks: IdMap<Artwork> = IdMap.new(),
+  changes: IdMap<Change> = IdMap.new(),
+  photos: IdMap<Photo> = IdMap.new(),
   loans: Groups<Lender, Artwork> = Groups.new(),
+  histories: Groups<Artwork, Change> = Groups.new(),
+  albums: Groups<Change, Photo> = Groups.new(),
 }
+  // No link leads to something that has been removed.
   claim @loans.joins(@lenders, @artworks)
+  claim @histories.joins(@artworks, @changes)
+  claim @albums.joins(@changes, @photos)
 
-pub type Refusal = no_lender(Text) | no_artwork(Text) | artwork_exists(Text)
+pub type Refusal =
+  | no_lender(Text)
+  | no_artwork(Text)
+  | artwork_exists(Text)
+  | no_change(Size)
+  | no_photo(Text)
+  | photo_exists(Text)
 
 pub Refusal is Shown {
   fn text(self) -> LogLine {
@@ -23,6 +45,9 @@ pub Refusal is Shown {
       :no_lender(name) => "there is no lender {name}"
       :no_artwork(code) => "there is no artwork {code}"
       :artwork_exists(code) => "there is already an artwork {code}"
+      :no_change(number) => "that artwork has no change {number}"
+      :no_photo(name) => "that change has no photo {name}"
+      :photo_exists(name) => "a change can't have two photos named {name}"
     }
   }
 }
@@ -44,6 +69,38 @@ pub fn Register.add_artwork(edit self, lender_name: Str, take artwork: Artwork) 
   @loans.put(lender, @artworks.add(artwork))
 }
 
+// Returns the new change's number.
+pub fn Register.record(edit self, code: Str, take finding: Finding) -> Size {
+  artwork = @find_artwork(code)
+  number = @artworks.at(artwork).changes_recorded + 1
+  @artworks.at(artwork).changes_recorded = number
+  @histories.put(artwork, @changes.add(Change { number, finding }))
+  number
+}
+
+pub fn Register.discard(edit self, code: Str, number: Size) {
+  change = @find_change(code, number)
+  while @albums.members_of(change).last() is some(photo) {
+    _ = @albums.remove_member(photo)
+    _ = @photos.remove(photo)
+  }
+
+  _ = @histories.remove_member(change)
+  _ = @changes.remove(change)
+}
+
+pub fn Register.attach(edit self, code: Str, number: Size, take photo: Photo) {
+  change = @find_change(code, number)
+  if @photo_named(change, photo.name) is not none { fail Refusal.photo_exists(photo.name) }
+  @albums.put(change, @photos.add(photo))
+}
+
+pub fn Register.detach(edit self, code: Str, number: Size, name: Str) {
+  photo = @photo_named(@find_change(code, number), name) else fail Refusal.no_photo(name)
+  _ = @albums.remove_member(photo)
+  _ = @photos.remove(photo)
+}
+
 fn Register.lender_named(self, name: Str) -> Id<Lender>? {
   @lenders.id_at(try @lenders.values.find_where(lender => is_same_name(lender.name, name)))
 }
@@ -52,11 +109,26 @@ fn Register.artwork_coded(self, code: Str) -> Id<Artwork>? {
   @artworks.id_at(try @artworks.values.find_where(artwork => is_same_name(artwork.code, code)))
 }
 
+fn Register.photo_named(self, change: Id<Change>, name: Str) -> Id<Photo>? {
+  @albums.members_of(change).first_where(photo => is_same_name(@photos.at(photo).name, name))
+}
+
+fn Register.find_artwork(self, code: Str) -> Id<Artwork> {
+  @artwork_coded(code) else fail Refusal.no_artwork(code)
+}
+
+fn Register.find_change(self, code: Str, number: Size) -> Id<Change> {
+  changes = @histories.members_of(@find_artwork(code))
+  changes.first_where(change => @changes.at(change).number == number)
+    else fail Refusal.no_change(number)
+}
+
 // The register as a tree, which is how it's saved and shown. No link in a tree can dangle, whatever
 // has been done to the file.
 pub data Tree { lenders: List<LenderFile> }
 pub data LenderFile { lender: Lender, artworks: List<ArtworkFile> }
-pub data ArtworkFile { artwork: Artwork }
+pub data ArtworkFile { artwork: Artwork, entries: List<Entry> }
+pub data Entry { change: Change, photos: List<Photo> }
 
 pub Tree is Json { is_saved = true }
 
@@ -69,18 +141,45 @@ pub fn Register.tree(self) -> Tree {
   }
 }
 
+// Returns all that's known of one artwork, and who lent it.
+pub fn Register.loan(self, code: Str) -> (Lender, ArtworkFile) {
+  artwork = @find_artwork(code)
+  lender = @loans.owner_of(artwork) else panic("an artwork is only added along with its lender")
+  (@lenders.at(lender), @artwork_file(artwork))
+}
+
+// A removal reorders a group, so changes and photos are sorted as they're listed.
 fn Register.artwork_file(self, artwork: Id<Artwork>) -> ArtworkFile {
-  ArtworkFile { artwork: @artworks.at(artwork) }
+  entries = @histories.members_of(artwork).map(change => @entry(change))
+  ArtworkFile {
+    artwork: @artworks.at(artwork),
+    entries: entries.sorted_by(entry => entry.change.number),
+  }
+}
+
+fn Register.entry(self, change: Id<Change>) -> Entry {
+  photos: List<Photo> = @albums.members_of(change).map(photo => @photos.at(photo))
+  Entry { change: @changes.at(change), photos: photos.sorted_by(photo => photo.name[..]) }
 }
 
 pub fn Register.from_tree(take tree: Tree) -> Register {
   var register = Register {}
   for file in take tree.lenders {
     lender = register.lenders.add(file.lender)
-    for loan in file.artworks {
-      register.loans.put(lender, register.artworks.add(loan.artwork))
-    }
+    for loan in file.artworks { register.restore(lender, loan) }
   }
 
   register
+}
+
+fn Register.restore(edit self, lender: Id<Lender>, file: ArtworkFile) {
+  require @lenders.has(lender)
+
+  artwork = @artworks.add(file.artwork)
+  @loans.put(lender, artwork)
+  for entry in file.entries {
+    change = @changes.add(entry.change)
+    @histories.put(artwork, change)
+    for photo in entry.photos { @albums.put(change, @photos.add(photo)) }
+  }
 }

@@ -1,9 +1,15 @@
-// The data folder, which holds the register as register.json.
+// The data folder, which holds the register as register.json, and a copy of each photo in
+// photos/. Nothing is ever removed from it.
+import codec
+import error
 import io
 import json
+import printf
 import settings
+import sha256
 import system
-import ./register { Register, Tree }
+import ./fields { Line }
+import ./register { Photo, Register, Tree }
 
 pub data Damaged { file: Text, why: Text }
 
@@ -44,3 +50,21 @@ fn lock(folder: Path) -> io.Lock {
 fn save(folder: Path, register: Register) {
   io.save("{folder}/register.json", json.pretty(json.encode(register.tree())) + "\n")
 }
+
+// Copies a photo into the data folder, so that it can be sent even if the original is moved.
+pub fn keep_photo(folder: Path, original: Path) -> Photo {
+  contents = io.read(original)
+  if contents.is_empty() { fail error.other("{original} is empty, so it isn't a photo") }
+  file_name = original.name() else panic("a file that was read has a name")
+  name = Line.of(printf.replace_control_chars(file_name.bytes.utf8_lossy()))
+    else fail error.other("{original} needs a name that isn't blank")
+
+  photo = Photo { name, digest: digest_of(contents), size: contents.size }
+  io.make_folders("{folder}/photos")
+  io.save(photo_path(folder, photo.digest), contents)
+  photo
+}
+
+fn photo_path(folder: Path, digest: Str) -> Path { "{folder}/photos/{digest}" }
+
+fn digest_of(contents: [u8]) -> Text { codec.hex(sha256.sha256(contents)) }
