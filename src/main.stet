@@ -6,6 +6,7 @@ import system
 import time
 import zone
 import ./fields { Email, Line }
+import ./notes
 import ./overview
 import ./register { Artwork, Finding, Lender, Register }
 import ./store
@@ -15,6 +16,7 @@ type Command =
   | lender(name: Line, email: Email)  // add a lender, or change its registrar's address
   | artwork(artwork: Line, Loan)  // add a borrowed artwork, under your own number for it
   | record(artwork: Line, photos: List<cli.File>, Details)  // record a change in its condition
+  | note(artwork: Line, change: Size)  // write a longer note on a change, in your own editor
   | attach(artwork: Line, change: Size, photos: Photos)  // add photos to a change
   | detach(artwork: Line, change: Size, photo: Line)  // take a photo out of a change, by its name
   | discard(artwork: Line, change: Size)  // take back a change that was recorded by mistake
@@ -54,6 +56,10 @@ fn run(command: Command, folder: Path) {
       Console.print("Added {code}.")
     }
     :record(code, photos, details) => record(folder, code, photos, details)
+    :note(code, number) => {
+      notes.write(folder, code, number)
+      Console.print("Saved the note on change {number}.")
+    }
     :attach(code, number, photos) => {
       store.update(folder, (edit register) => attach(folder, edit register, code, number, photos))
       Console.print("Attached {photos.size.with_noun("photo", "photos")} to change {number}.")

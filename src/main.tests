@@ -102,6 +102,14 @@ test "an artwork, a change or a photo that isn't there is named" with scenarios 
   })
 }
 
+test "a note needs an editor, and a change to go on" with scenarios {
+  with_loan(() => {
+    expect refusal_of("note L1 1") == "that artwork has no change 1"
+    _ = output_of(crack)
+    expect refusal_of("note L1 1") == "set EDITOR or VISUAL to the editor that you write notes in"
+  })
+}
+
 test "a damaged register is reported, and isn't overwritten" with scenarios {
   with_loan(() => {
     write_file("data/register.json", `{"lenders": [`)

@@ -1,4 +1,5 @@
 // What the registrar sees of the register.
+import printf
 import unicode
 import ./register { ArtworkFile, Entry, Lender, Tree }
 
@@ -25,6 +26,12 @@ fn describe_entry(entry: Entry) -> Text {
   finding = entry.change.finding
   var text = "Change {entry.change.number}, noticed {finding.noticed}\n"
   text.add("  What:  {finding.description}\n  Where: {finding.location}\n")
+  for index, line in entry.change.note.lines() {
+    label = if index == 0 { "Note:" } else { "" }
+    shown = printf.replace_control_chars(line.replace("\t", " "))
+    text.add("  {label.pad_end(6)} {shown}".trim_end() + "\n")
+  }
+
   for photo in entry.photos {
     text.add("  Photo: {photo.name} ({photo.size.with_commas()} bytes)\n")
   }

@@ -12,7 +12,7 @@ pub data Lender { name: Line, email: Email }
 pub data Artwork { code: Line, title: Line, changes_recorded: Size = 0 }
 
 pub data Finding { noticed: time.Date, description: Line, location: Line }
-pub data Change { number: Size, finding: Finding }
+pub data Change { number: Size, finding: Finding, note: Text = "" }
 
 // `digest` is the SHA-256 of the photo, which names its copy in the data folder.
 pub data Photo { name: Line, digest: Text, size: Size }
@@ -38,6 +38,7 @@ pub type Refusal =
   | no_change(Size)
   | no_photo(Text)
   | photo_exists(Text)
+  | note_changed
 
 pub Refusal is Shown {
   fn text(self) -> LogLine {
@@ -48,6 +49,7 @@ pub Refusal is Shown {
       :no_change(number) => "that artwork has no change {number}"
       :no_photo(name) => "that change has no photo {name}"
       :photo_exists(name) => "a change can't have two photos named {name}"
+      :note_changed => "someone else changed the note while it was being edited"
     }
   }
 }
@@ -87,6 +89,17 @@ pub fn Register.discard(edit self, code: Str, number: Size) {
 
   _ = @histories.remove_member(change)
   _ = @changes.remove(change)
+}
+
+pub fn Register.note(self, code: Str, number: Size) -> Text {
+  @changes.at(@find_change(code, number)).note
+}
+
+// `was` is the note that the new one was made from.
+pub fn Register.replace_note(edit self, code: Str, number: Size, was: Str, note: Str) {
+  edit change = @changes.at(@find_change(code, number))
+  if change.note != was { fail Refusal.note_changed }
+  change.note = note
 }
 
 pub fn Register.attach(edit self, code: Str, number: Size, take photo: Photo) {

@@ -27,5 +27,34 @@ expect_text out 'L1  Vase'
 expect_exit 1 "$PROGRAM" artwork L1 --title Vase --lender Tate
 expect_text err 'there is already an artwork L1'
 
+# Notes need a real editor. Each of these stands in for one, and is given the note's file.
+unset VISUAL
+export TMPDIR="$PWD"
+edit_note() {
+  printf '%s\n' "$2" > editor.sh
+  expect_exit "$1" env EDITOR="sh editor.sh" "$PROGRAM" note L1 1
+}
+
+expect_exit 0 "$PROGRAM" record L1 --what Chip --where Rim
+edit_note 0 'echo "About 3 mm." >> "$1"'
+edit_note 0 'echo "The piece is kept." >> "$1"'
+expect_exit 0 "$PROGRAM" show L1
+expect_text out '  Note:  About 3 mm.'
+expect_text out '         The piece is kept.'
+
+# An editor that fails leaves the note as it was, and her draft where she can find it.
+edit_note 1 'echo "Half a thought" >> "$1"; exit 1'
+expect_text err 'your draft is in'
+grep -q 'Half a thought' ./*.txt
+expect_exit 0 "$PROGRAM" show L1
+if grep 'Half a thought' out; then exit 1; fi
+
+# Other commands run while the editor is open. If one changes the note, neither text is lost.
+edit_note 1 'EDITOR="echo Theirs >" "$PROGRAM" note L1 1; echo Mine > "$1"'
+expect_text err 'someone else changed the note'
+expect_text err 'Mine'
+expect_exit 0 "$PROGRAM" show L1
+expect_text out 'Note:  Theirs'
+
 expect_exit 0 "$PROGRAM" --help
 expect_text out usage
