@@ -1,0 +1,107 @@
+// One artwork's reports, and how far each of their messages has got.
+import json { Json }
+import time
+import ./fields { Email, Line }
+import ./split { Enclosure }
+
+// A message is `unconfirmed` from just before the server gets its last line until the server
+// answers. If the answer never comes, it stays so until the registrar settles it.
+pub type Status = unsent | unconfirmed | received
+
+pub data Message { photos: List<Enclosure>, status: Status = :unsent }
+
+// A report holds all that its messages say, so that those sent on a later day match the others.
+// `token` is random, and makes the ids of its messages unique. `changes` has the numbers of the
+// changes that it tells of.
+pub data Report {
+  token: Text,
+  date: time.Date,
+  lender: Line,
+  email: Email,
+  subject: Text,
+  text: Text,
+  changes: List<Size>,
+  messages: List<Message>,
+  is_withdrawn: Bool = false,
+}
+
+// Reports and messages are numbered by their positions, from one.
+pub data Place { report: Size, message: Size }
+
+pub type Outbox { pub readonly reports: List<Report> = [] }
+  // No change is in two reports, unless the earlier one was withdrawn.
+  // allow(slow-guard): an artwork has few reports, and the file is the registrar's own.
+  claim every later in 0..@reports.size {
+    every earlier in 0..later { not repeats(@reports[later], @reports[earlier]) }
+  }
+  // A message that was received stays received, so it never comes up to be sent again.
+  claim every method {
+    every place: Place {
+      if (old self).status(place) is some(:received) { @status(place) is some(:received) }
+    }
+  }
+
+pub Outbox is Json
+
+fn repeats(later: Report, earlier: Report) -> Bool {
+  not earlier.is_withdrawn and later.changes.any(change => earlier.changes.has(change))
+}
+
+pub type Refusal = not_unconfirmed(Place)
+
+pub Refusal is Shown {
+  fn text(self) -> LogLine {
+    match self {
+      :not_unconfirmed(place) =>
+        "there is no unconfirmed message {place.message} in report {place.report}"
+    }
+  }
+}
+
+pub fn Outbox.new() -> Outbox { Outbox {} }
+
+pub fn Report.is_received(self) -> Bool { @messages.all(message => message.status is :received) }
+
+pub fn Outbox.status(self, place: Place) -> Status? {
+  (try (try @reports.get(place.report - 1)).messages.get(place.message - 1)).status
+}
+
+// Returns the number of the report that tells of this change, or none if it's waiting for one.
+pub fn Outbox.report_of(self, change: Size) -> Size? {
+  claim (result is none)
+    == every report in @reports { report.is_withdrawn or not report.changes.has(change) }
+
+  (try @reports.find_where(report => not report.is_withdrawn and report.changes.has(change))) + 1
+}
+
+pub fn Outbox.add(edit self, take report: Report) {
+  require @reports.all(earlier => not repeats(report, earlier))
+
+  @reports.push(report)
+}
+
+// Records that the server is about to get the end of this message.
+pub fn Outbox.begin(edit self, place: Place) {
+  require @status(place) is some(:unsent)
+  claim @status(place) is some(:unconfirmed)
+
+  @reports[place.report - 1].messages[place.message - 1].status = :unconfirmed
+}
+
+// Records whether an unconfirmed message arrived.
+pub fn Outbox.settle(edit self, place: Place, has_arrived: Bool) {
+  claim succeeds == ((old self).status(place) is some(:unconfirmed))
+  claim if succeeds { (@status(place) is some(:received)) == has_arrived }
+  claim every other: Place {
+    if other != place and @status(other) is some(now) { (old self).status(other) == now }
+  }
+
+  if @status(place) is not some(:unconfirmed) { fail Refusal.not_unconfirmed(place) }
+  edit messages = @reports[place.report - 1].messages
+  messages[place.message - 1].status = if has_arrived { :received } else { :unsent }
+
+  // If the lender has none of the latest report, there's nothing that the next try has to match.
+  // Forgetting it lets the registrar correct its changes, or the lender's address.
+  is_untouched = messages.all(message => message.status is :unsent)
+  if is_untouched and place.report == @reports.size { _ = @reports.pop() }
+}
