@@ -16,6 +16,16 @@ fn is_control(c: Char) -> Bool {
   c.is_unsafe_to_print() and c is not '\u{200e}' | '\u{200f}' | '\u{61c}'
 }
 
+// Replaces the control characters in one line of a note, apart from its tabs.
+pub fn printable(line: Str) -> Text {
+  var text = ""
+  for c in line.chars {
+    text.push_char(if is_control(c) and c != '\t' { '\u{fffd}' } else { c })
+  }
+
+  text
+}
+
 // Names that differ only in case, or in spaces at their ends, mean the same lender or artwork.
 pub fn is_same_name(a: Str, b: Str) -> Bool { unicode.name_key(a) == unicode.name_key(b) }
 

@@ -1,7 +1,7 @@
 // What the registrar sees of the register.
-import printf
 import unicode
 import ./register { ArtworkFile, Entry, Lender, Tree }
+import ./wording
 
 // Lists each lender, with its artworks below it.
 pub fn all_loans(tree: Tree) -> Text {
@@ -23,18 +23,6 @@ pub fn one_loan(lender: Lender, file: ArtworkFile) -> Text {
 }
 
 fn describe_entry(entry: Entry) -> Text {
-  finding = entry.change.finding
-  var text = "Change {entry.change.number}, noticed {finding.noticed}\n"
-  text.add("  What:  {finding.description}\n  Where: {finding.location}\n")
-  for index, line in entry.change.note.lines() {
-    label = if index == 0 { "Note:" } else { "" }
-    shown = printf.replace_control_chars(line.replace("\t", " "))
-    text.add("  {label.pad_end(6)} {shown}".trim_end() + "\n")
-  }
-
-  for photo in entry.photos {
-    text.add("  Photo: {photo.name} ({photo.size.with_commas()} bytes)\n")
-  }
-
-  text
+  photos = entry.photos.map(photo => "  Photo: {wording.sized(photo.name, photo.size)}\n")
+  wording.describe_change(entry) + photos.join("")
 }

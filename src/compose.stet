@@ -1,0 +1,129 @@
+// Plans a report for a server's size limit, and writes its messages.
+import codec
+import sha256
+import smtp { Attachment, Mail, Mailbox }
+import time
+import ./outbox { Message, Report }
+import ./register { Artwork, Entry, Lender, Photo }
+import ./split { Enclosure }
+import ./wording
+
+// All that goes into a new report. `entries` are the changes that it tells of.
+pub data Draft {
+  lender: Lender,
+  artwork: Artwork,
+  entries: List<Entry>,
+  number: Size,
+  date: time.Date,
+  token: Text,
+}
+
+pub fn plan(draft: Draft, sender: Mailbox, limit: Size?) -> Report {
+  var report = Report {
+    token: draft.token,
+    date: draft.date,
+    lender: draft.lender.name,
+    email: draft.lender.email,
+    subject: wording.report_subject(draft.artwork, draft.number),
+    text: wording.report_text(draft.lender, draft.artwork, draft.number, draft.date, draft.entries),
+    changes: draft.entries.map(entry => entry.change.number),
+    messages: [],
+  }
+
+  var photos = List<Enclosure>()
+  for entry in draft.entries {
+    for photo in entry.photos {
+      photos.push(enclose(wording.attachment_name(entry, photo), photo, sender))
+    }
+  }
+
+  batches = split.divide(photos, text_size(report, sender, photos.size), limit)
+  report.messages = batches.map(batch => Message { photos: batch })
+  report
+}
+
+// Returns the whole of message `number`, as the server gets it.
+pub fn write<E>(
+  report: Report,
+  number: Size,
+  sender: Mailbox,
+  now: Moment,
+  read_photo: fn(Enclosure) -> List<u8> fails E,
+) -> Text {
+  require 1 <= number <= report.messages.size
+
+  photos = report.messages[number - 1].photos
+  mail = mail_for(report, sender, number, report.messages.size, wording.photo_listing(photos))
+  var out = ""
+  var writer = mail.open_writer(now, message_id(report.token, number), edit out)
+  for photo in photos {
+    writer.start_attachment(attachment(photo.name, read_photo(photo)), edit out)
+  }
+
+  writer.end_mime_parts(edit out)
+  out
+}
+
+pub fn recipient(report: Report) -> smtp.Address {
+  smtp.Address.parse(report.email) else panic("an Email is an address")
+}
+
+fn mail_for(report: Report, sender: Mailbox, number: Size, total: Size, listing: Str) -> Mail {
+  Mail {
+    sender,
+    to: [Mailbox { name: report.lender, address: recipient(report) }],
+    subject: wording.message_subject(report.subject, number, total),
+    text: wording.message_text(report.text, number, total, listing),
+  }
+}
+
+// The id is part of every boundary in a message, so all ids have the same size.
+fn message_id(token: Str, number: Size) -> Text {
+  codec.hex(sha256.sha256("{token} {number}")[..16])
+}
+
+fn attachment(name: Str, take bytes: List<u8>) -> Attachment {
+  (_, extension) = name.cut_last('.')
+  Attachment { name, media_type: media_type((extension else "").lower_ascii()), bytes }
+}
+
+table media_type(extension: Str) -> Str {
+  "jpg" or "jpeg" => "image/jpeg"
+  "tif" or "tiff" => "image/tiff"
+  "png"           => "image/png"
+  "gif"           => "image/gif"
+  "webp"          => "image/webp"
+  "heic"          => "image/heic"
+  else            => "application/octet-stream"
+}
+
+// Estimates are made for a day with two digits, so that they hold whenever the message is sent.
+const measuring_time = Moment.epoch() + 24h * 27
+
+// Returns the size of one of this report's messages, apart from what its photos add. The total
+// isn't known yet, so this allows for the most that there could be, which is one for each photo.
+fn text_size(report: Report, sender: Mailbox, photo_count: Size) -> Size {
+  most = max(photo_count, 1)
+  listing = if photo_count == 0 { wording.photo_listing([]) } else { "" }
+  var out = ""
+  var writer = mail_for(report, sender, most, most, listing)
+    .open_writer(measuring_time, message_id("", 1), edit out)
+  writer.end_mime_parts(edit out)
+  out.size
+}
+
+// A photo adds its line in the text, its part's headers and its base64.
+fn enclose(name: Str, photo: Photo, sender: Mailbox) -> Enclosure {
+  line_size = smtp.quoted_printable(wording.listing_line(name, photo.size)).size
+  encoded_size = line_size + part_headers_size(name, sender) + split.base64_size(photo.size)
+  Enclosure { name, digest: photo.digest, file_size: photo.size, encoded_size }
+}
+
+fn part_headers_size(name: Str, sender: Mailbox) -> Size {
+  var out = ""
+  var writer =
+    Mail { sender, subject: "", text: "" }.open_writer(measuring_time, message_id("", 1), edit out)
+  out.clear()
+  writer.start_attachment(attachment(name, []), edit out)
+  out.size
+}
