@@ -3,6 +3,7 @@ import codec
 import sha256
 import smtp { Attachment, Mail, Mailbox }
 import time
+import ./fields
 import ./outbox { Message, Report }
 import ./register { Artwork, Entry, Lender, Photo }
 import ./split { Enclosure }
@@ -64,14 +65,10 @@ pub fn write<E>(
   out
 }
 
-pub fn recipient(report: Report) -> smtp.Address {
-  smtp.Address.parse(report.email) else panic("an Email is an address")
-}
-
 fn mail_for(report: Report, sender: Mailbox, number: Size, total: Size, listing: Str) -> Mail {
   Mail {
     sender,
-    to: [Mailbox { name: report.lender, address: recipient(report) }],
+    to: [Mailbox { name: report.lender, address: fields.address_of(report.email) }],
     subject: wording.message_subject(report.subject, number, total),
     text: wording.message_text(report.text, number, total, listing),
   }

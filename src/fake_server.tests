@@ -3,7 +3,11 @@ import net
 import streams
 import tasks
 
-pub const server_settings: List<Text> = ["SMTP_SERVER=127.0.0.1:2525", "SMTP_TLS=off", "SMTP_FROM=Ann Lee <ann@city.example>"]
+pub const server_settings: List<Text> = [
+  "SMTP_SERVER=127.0.0.1:2525",
+  "SMTP_TLS=off",
+  "SMTP_FROM=Ann Lee <ann@city.example>",
+]
 
 // What the server does once it has the whole of a message.
 pub type Ending = accept | defer | accept_and_hang_up | hang_up | accept_and_stall
@@ -13,13 +17,18 @@ pub data Letter { to: Text, text: Text }
 pub port MailServer {
   limit() -> Size
   set_limit(limit: Size)
+
   // These are for the next messages, in order. Any after them are accepted.
   set_endings(endings: [Ending])
   receive(letter: Letter) -> Ending
   inbox() -> List<Letter>
 }
 
-pub shared type FakeServer { size_limit: Size = 0, endings: List<Ending> = [], letters: List<Letter> = [] }
+pub shared type FakeServer {
+  size_limit: Size = 0,
+  endings: List<Ending> = [],
+  letters: List<Letter> = [],
+}
 
 pub fn FakeServer.new() -> FakeServer { FakeServer {} }
 

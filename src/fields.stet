@@ -7,6 +7,10 @@ pub type Line = Text where is_line(it), "has to be one line of text, and not bla
 pub type Email = Text
   where smtp.Address.parse(it) is not none, "has to be an address such as ann@museum.example"
 
+pub fn address_of(email: Email) -> smtp.Address {
+  smtp.Address.parse(email) else panic("an Email is an address")
+}
+
 fn is_line(text: Str) -> Bool {
   not unicode.trim(text).is_empty() and not text.char_list().any(is_control)
 }

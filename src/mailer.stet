@@ -5,7 +5,7 @@ import settings
 import smtp { Address, Mailbox }
 import tasks
 import tls { Tls }
-import ./fields
+import ./fields { Email }
 
 // These are the times that RFC 5321 gives a server.
 const reply_timeout = 5m
@@ -54,7 +54,7 @@ fn parse_mailbox(text: Str) -> Mailbox? {
 }
 
 // Returns the size limit that the server advertises, or none if it has none. Nothing is sent.
-pub fn Server.size_limit(self, to: Address) -> Size? {
+pub fn Server.size_limit(self, to: Email) -> Size? {
   var session = Session.open(self, to, 0)
   session.advance(self, client => client.has_sent_mail_command)
 
@@ -83,7 +83,7 @@ fn advertised_limit(reply: [u8]) -> Size? {
 // connection closes and the server discards the message.
 pub type Transfer { session: Session }
 
-pub fn Server.start(self, to: Address, message: Str) -> Transfer {
+pub fn Server.start(self, to: Email, message: Str) -> Transfer {
   var session = Session.open(self, to, message.size)
   session.advance(self, _ => false)
   for chunk in message.bytes.chunks(write_chunk_bytes) {
@@ -114,11 +114,26 @@ pub fn Transfer.finish(take self) -> Outcome {
   match session.step {
     :sent => :accepted
     :failed(failure) => {
-      why = session.client.to_error(failure, true)
-      if why.had_no_effect() { :refused(why) } else { :unknown(why) }
+      why = explain(session.client, failure)
+      if session.client.to_error(failure, true).had_no_effect() {
+        :refused(why)
+      } else {
+        :unknown(why)
+      }
     }
     else => panic("a message with one recipient is either sent or not")
   }
+}
+
+// The library's own error leaves out the server's words, which are what the registrar needs.
+fn explain(client: smtp.Client, failure: smtp.Failure) -> error.Error {
+  error.other(match failure {
+    :refused => "the server refused: {client.code} {client.last_reply_text}"
+    :malformed => "the server's reply makes no sense: {client.last_reply_text}"
+    :no_tls => "the server doesn't offer TLS. To send without it, set SMTP_TLS=off"
+    :no_auth_method => "the server doesn't offer to sign in with a password"
+    :no_eight_bit | :no_utf8 | :wrong_state => client.to_error(failure, false).detail()
+  })
 }
 
 type Session {
@@ -130,7 +145,7 @@ type Session {
 }
 
 // The client refuses to go on if `size` is over the limit that's advertised on this connection.
-fn Session.open(server: Server, to: Address, size: Size) -> Session {
+fn Session.open(server: Server, to: Email, size: Size) -> Session {
   options = smtp.Options {
     start_tls: if server.security is :off { :never } else { :required },
     implicit_tls: server.security is :implicit,
@@ -142,7 +157,7 @@ fn Session.open(server: Server, to: Address, size: Size) -> Session {
   client = smtp.Client.new(
     domain else panic("an address has a domain"),
     server.sender.address,
-    [to],
+    [fields.address_of(to)],
     options,
   ) else fail error.other("the domain in SMTP_FROM isn't a host name")
 
@@ -174,7 +189,7 @@ fn Session.advance(edit self, server: Server, should_stop: fn(smtp.Client) -> Bo
         @step = @client.sign_in(login.user, login.password.expose(), edit @out)
       }
       :send_body => return
-      :failed(failure) => fail @client.to_error(failure, false)
+      :failed(failure) => fail explain(@client, failure)
       :sent | :partly_sent => panic("nothing is sent before its body")
     }
   }

@@ -32,12 +32,12 @@ test "the sender may have a name" {
   expect parse_mailbox(each("Ann", "Ann <ann@city.example", "A\nB <ann@city.example>")) is none
 }
 
-fn with_server(scene: fn(Server, Address)) {
+fn with_server(scene: fn(Server, Email)) {
   scenarios.run(() => 0, autostart: false, beside: fake_server.serve, () => {
     address = settings.parse_peer("127.0.0.1:2525") else panic("valid")
     sender = parse_mailbox("ann@city.example") else panic("valid")
     main_host().run_function(
-      () => scene(Server { address, security: :off, login: none, sender }, sender.address)
+      () => scene(Server { address, security: :off, login: none, sender }, "ann@city.example")
     )
   })
 }
@@ -47,7 +47,14 @@ test "the limit is learned without sending anything, and a larger message isn't 
   with_server((server, to) => {
     MailServer.set_limit(5)
     expect server.size_limit(to) == 5
-    expect server.start(to, "four\r\n") fails error.Error { code: "552", .. }
+    why = {
+      _ = server.start(to, "four\r\n")
+      ""
+    } catch e {
+      "{e}"
+    }
+
+    expect why.starts_with("the server refused: 552")
     expect MailServer.inbox().is_empty()
   })
 }

@@ -6,10 +6,16 @@ import system
 import time
 import zone
 import ./fields { Email, Line }
+import ./mailer { Server }
 import ./notes
 import ./overview
 import ./register { Artwork, Finding, Lender, Register }
+import ./sending
 import ./store
+
+// The claims on `send_message` cover every message, since nothing else can send one.
+claim never uses Server.start except [sending.send_message]
+claim never uses mailer.Transfer.finish except [sending.send_message]
 
 // Records changes in the condition of borrowed artworks, and emails them to the lenders.
 type Command =
@@ -20,6 +26,7 @@ type Command =
   | attach(artwork: Line, change: Size, photos: Photos)  // add photos to a change
   | detach(artwork: Line, change: Size, photo: Line)  // take a photo out of a change, by its name
   | discard(artwork: Line, change: Size)  // take back a change that was recorded by mistake
+  | send(artwork: Line)  // email the lender the changes that it hasn't had
   | show(artwork: Line)  // print an artwork's changes
   | list  // list the lenders and their artworks
 
@@ -72,6 +79,7 @@ fn run(command: Command, folder: Path) {
       store.update(folder, (edit register) => register.discard(code, number))
       Console.print("Discarded change {number}.")
     }
+    :send(code) => sending.send(folder, code, Server.from_settings(), today())
     :show(code) => {
       (lender, file) = store.load(folder).loan(code)
       io.write_stdout(overview.one_loan(lender, file))
@@ -82,7 +90,7 @@ fn run(command: Command, folder: Path) {
 
 fn record(folder: Path, code: Str, photos: [cli.File], details: Details) {
   finding = Finding {
-    noticed: details.date else zone.local(system.time_zone()).to_local(Clock.now()).date,
+    noticed: details.date else today(),
     description: details.what,
     location: details.location,
   }
@@ -102,7 +110,9 @@ fn attach(folder: Path, edit register: Register, code: Str, number: Size, photos
   }
 }
 
-fn main() -> u8 {
+fn today() -> time.Date { zone.local(system.time_zone()).to_local(Clock.now()).date }
+
+pub fn main() -> u8 {
   command = cli.read<Command>("condition") catch e { return cli.report(e) }
   run(command, store.data_folder()) catch e {
     return io.report(if e is settings.Invalid(_) { 2 } else { 1 }, "condition: {e}")

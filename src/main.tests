@@ -1,32 +1,9 @@
 // These tests run the real main on a simulated machine.
-import server/scenarios {
-  CommandResult, check_all_or_nothing, check_concurrent, read_file, run_command, write_file,
-}
+import server/scenarios { check_all_or_nothing, check_concurrent, read_file, write_file }
+import ./fake_server { FakeServer, MailServer }
+import ./scene { crack, output_of, refusal_of, with_loan }
 
-// Runs `scene` on a machine whose register has one lender, and its artwork L1.
-fn with_loan(scene: fn()) {
-  settings: [Str] = ["CONDITION_DATA=data"]
-  files: [(Str, [u8])] = [("a.jpg", "first"), ("b.png", "second"), ("old/a.jpg", "third")]
-  scenarios.run(main, autostart: false, settings: settings, files: files, () => {
-    _ = output_of("lender 'Musée Nord' ines@nord.example")
-    _ = output_of("artwork L1 --title 'Harbour at Dusk' --lender 'Musée Nord'")
-    scene()
-  })
-}
-
-// Runs a command that has to succeed.
-fn output_of(arguments: Str) -> Text {
-  ran = run_command(arguments)
-  expect ran.stderr == "" and ran.exit_code == 0
-  ran.stdout
-}
-
-// Runs a command that has to be refused, and returns the reason.
-fn refusal_of(arguments: Str, exit_code: Int = 1) -> Text {
-  ran = run_command(arguments)
-  expect ran.exit_code == exit_code
-  ran.stderr.trim_prefix("condition: ").trim_end()
-}
+with MailServer = FakeServer.new()
 
 test "artworks are listed under their lenders" with scenarios {
   with_loan(() => {
@@ -53,8 +30,6 @@ test "a lender or an artwork that makes no sense is refused" with scenarios {
     expect refusal_of("lender Tate 'a@b.example,c@d.example'", 2).contains("has to be an address")
   })
 }
-
-const crack = "record L1 --what 'New crack' --where 'Lower left' --date 2027-01-05"
 
 test "changes are recorded with their photos, and can be corrected" with scenarios {
   with_loan(() => {

@@ -28,6 +28,10 @@ pub data Report {
 // Reports and messages are numbered by their positions, from one.
 pub data Place { report: Size, message: Size }
 
+pub Place is Shown {
+  fn text(self) -> LogLine { "message {@message} of report {@report}" }
+}
+
 pub type Outbox { pub readonly reports: List<Report> = [] }
   // No change is in two reports, unless the earlier one was withdrawn.
   // allow(slow-guard): an artwork has few reports, and the file is the registrar's own.
@@ -52,8 +56,7 @@ pub type Refusal = not_unconfirmed(Place)
 pub Refusal is Shown {
   fn text(self) -> LogLine {
     match self {
-      :not_unconfirmed(place) =>
-        "there is no unconfirmed message {place.message} in report {place.report}"
+      :not_unconfirmed(place) => "{place} isn't waiting to be settled"
     }
   }
 }
@@ -61,6 +64,25 @@ pub Refusal is Shown {
 pub fn Outbox.new() -> Outbox { Outbox {} }
 
 pub fn Report.is_received(self) -> Bool { @messages.all(message => message.status is :received) }
+
+// Returns the numbers of the messages that have this status.
+pub fn Report.numbers_with(self, status: Status) -> List<Size> {
+  var numbers = List<Size>()
+  for index, message in @messages {
+    if message.status == status { numbers.push(index + 1) }
+  }
+
+  numbers
+}
+
+pub fn Outbox.first_unconfirmed(self) -> Place? {
+  for index, report in @reports {
+    message = report.numbers_with(:unconfirmed).first() else continue
+    return Place { report: index + 1, message }
+  }
+
+  none
+}
 
 pub fn Outbox.status(self, place: Place) -> Status? {
   (try (try @reports.get(place.report - 1)).messages.get(place.message - 1)).status

@@ -4,12 +4,18 @@ import idmap { Groups, Id, IdMap }
 import json { Json }
 import time
 import ./fields { Email, Line, is_same_name }
+import ./outbox { Outbox }
 
 pub data Lender { name: Line, email: Email }
 
 // `code` is the borrower's own number for the object, such as L.2027.4. `changes_recorded` counts
 // discarded changes too, so that a number is never given out again.
-pub data Artwork { code: Line, title: Line, changes_recorded: Size = 0 }
+pub data Artwork {
+  code: Line,
+  title: Line,
+  changes_recorded: Size = 0,
+  outbox: Outbox = Outbox.new(),
+}
 
 pub data Finding { noticed: time.Date, description: Line, location: Line }
 pub data Change { number: Size, finding: Finding, note: Text = "" }
@@ -39,6 +45,7 @@ pub type Refusal =
   | no_photo(Text)
   | photo_exists(Text)
   | note_changed
+  | already_reported(report: Size)
 
 pub Refusal is Shown {
   fn text(self) -> LogLine {
@@ -50,6 +57,7 @@ pub Refusal is Shown {
       :no_photo(name) => "that change has no photo {name}"
       :photo_exists(name) => "a change can't have two photos named {name}"
       :note_changed => "someone else changed the note while it was being edited"
+      :already_reported(report) => "that change went out in report {report}, so record a new one"
     }
   }
 }
@@ -81,7 +89,7 @@ pub fn Register.record(edit self, code: Str, take finding: Finding) -> Size {
 }
 
 pub fn Register.discard(edit self, code: Str, number: Size) {
-  change = @find_change(code, number)
+  change = @find_waiting_change(code, number)
   while @albums.members_of(change).last() is some(photo) {
     _ = @albums.remove_member(photo)
     _ = @photos.remove(photo)
@@ -92,26 +100,30 @@ pub fn Register.discard(edit self, code: Str, number: Size) {
 }
 
 pub fn Register.note(self, code: Str, number: Size) -> Text {
-  @changes.at(@find_change(code, number)).note
+  @changes.at(@find_waiting_change(code, number)).note
 }
 
 // `was` is the note that the new one was made from.
 pub fn Register.replace_note(edit self, code: Str, number: Size, was: Str, note: Str) {
-  edit change = @changes.at(@find_change(code, number))
+  edit change = @changes.at(@find_waiting_change(code, number))
   if change.note != was { fail Refusal.note_changed }
   change.note = note
 }
 
 pub fn Register.attach(edit self, code: Str, number: Size, take photo: Photo) {
-  change = @find_change(code, number)
+  change = @find_waiting_change(code, number)
   if @photo_named(change, photo.name) is not none { fail Refusal.photo_exists(photo.name) }
   @albums.put(change, @photos.add(photo))
 }
 
 pub fn Register.detach(edit self, code: Str, number: Size, name: Str) {
-  photo = @photo_named(@find_change(code, number), name) else fail Refusal.no_photo(name)
+  photo = @photo_named(@find_waiting_change(code, number), name) else fail Refusal.no_photo(name)
   _ = @albums.remove_member(photo)
   _ = @photos.remove(photo)
+}
+
+pub fn Register.update_outbox<E>(edit self, code: Str, change: fn(edit Outbox) fails E) {
+  change(edit @artworks.at(@find_artwork(code)).outbox)
 }
 
 fn Register.lender_named(self, name: Str) -> Id<Lender>? {
@@ -130,9 +142,14 @@ fn Register.find_artwork(self, code: Str) -> Id<Artwork> {
   @artwork_coded(code) else fail Refusal.no_artwork(code)
 }
 
-fn Register.find_change(self, code: Str, number: Size) -> Id<Change> {
-  changes = @histories.members_of(@find_artwork(code))
-  changes.first_where(change => @changes.at(change).number == number)
+// A change that's in a report stays as the lender was told of it.
+fn Register.find_waiting_change(self, code: Str, number: Size) -> Id<Change> {
+  artwork = @find_artwork(code)
+  if @artworks.at(artwork).outbox.report_of(number) is some(report) {
+    fail Refusal.already_reported(report)
+  }
+
+  @histories.members_of(artwork).first_where(change => @changes.at(change).number == number)
     else fail Refusal.no_change(number)
 }
 
@@ -144,6 +161,11 @@ pub data ArtworkFile { artwork: Artwork, entries: List<Entry> }
 pub data Entry { change: Change, photos: List<Photo> }
 
 pub Tree is Json { is_saved = true }
+
+// Returns the changes that aren't in a report.
+pub fn ArtworkFile.waiting_entries(self) -> List<Entry> {
+  @entries.filter(entry => @artwork.outbox.report_of(entry.change.number) is none)
+}
 
 pub fn Register.tree(self) -> Tree {
   Tree {

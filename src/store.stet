@@ -9,7 +9,9 @@ import settings
 import sha256
 import system
 import ./fields { Line }
+import ./outbox { Outbox }
 import ./register { Photo, Register, Tree }
+import ./split { Enclosure }
 
 pub data Damaged { file: Text, why: Text }
 
@@ -34,21 +36,31 @@ pub fn load(folder: Path) -> Register {
   Register.from_tree(tree)
 }
 
-// Changes the register while other runs wait. If `change` fails, nothing is saved.
-pub fn update<E>(folder: Path, change: fn(edit Register) fails E) {
-  _lock = lock(folder)
-  var register = load(folder)
-  change(edit register)
-  save(folder, register)
-}
+// The register, while other runs that would change it wait.
+pub type Locked { folder: Path, lock: io.Lock, pub readonly register: Register }
 
-fn lock(folder: Path) -> io.Lock {
+pub fn lock(folder: Path) -> Locked {
   io.make_folders(folder)
-  io.lock("{folder}/")
+  held = io.lock("{folder}/")
+  Locked { folder, lock: held, register: load(folder) }
 }
 
-fn save(folder: Path, register: Register) {
-  io.save("{folder}/register.json", json.pretty(json.encode(register.tree())) + "\n")
+// If `change` fails, nothing is saved.
+pub fn update<E>(folder: Path, change: fn(edit Register) fails E) {
+  var locked = lock(folder)
+  change(edit locked.register)
+  locked.save()
+}
+
+pub fn Locked.save_outbox(edit self, code: Str, outbox: Outbox) {
+  claim if succeeds { io.save returned _ }
+
+  @register.update_outbox(code, (edit saved) => saved = outbox)
+  @save()
+}
+
+fn Locked.save(self) {
+  io.save("{@folder}/register.json", json.pretty(json.encode(@register.tree())) + "\n")
 }
 
 // Copies a photo into the data folder, so that it can be sent even if the original is moved.
@@ -63,6 +75,19 @@ pub fn keep_photo(folder: Path, original: Path) -> Photo {
   io.make_folders("{folder}/photos")
   io.save(photo_path(folder, photo.digest), contents)
   photo
+}
+
+pub fn Locked.read_photo(self, photo: Enclosure) -> List<u8> {
+  path = photo_path(@folder, photo.digest)
+  contents = io.read(path) catch e {
+    fail error.other("the copy of {photo.name} can't be read: {e}")
+  }
+
+  if digest_of(contents) != photo.digest {
+    fail error.other("the copy of {photo.name} is damaged. Copy the original to {path}")
+  }
+
+  contents
 }
 
 fn photo_path(folder: Path, digest: Str) -> Path { "{folder}/photos/{digest}" }

@@ -1,0 +1,174 @@
+// Sends a lender whatever it hasn't had about an artwork, and nothing twice.
+import error
+import io
+import smtp
+import system
+import time
+import uuid
+import ./compose { Draft }
+import ./mailer { Server, Transfer }
+import ./outbox { Outbox, Place, Report }
+import ./split
+import ./store { Locked }
+import ./wording
+
+// Finishes any report that's partly sent, and then sends a new one if changes are waiting. It only
+// succeeds if the lender then has everything.
+pub fn send(folder: Path, code: Str, server: Server, today: time.Date) {
+  // The lock is held throughout, so that a second run can't send the same messages.
+  var locked = store.lock(folder)
+  (lender, file) = locked.register.loan(code)
+  var outbox = copy file.artwork.outbox
+
+  for index, report in file.artwork.outbox.reports {
+    if report.is_withdrawn or report.numbers_with(:unsent).is_empty() { continue }
+    limit = server.size_limit(report.email)
+    send_report(edit locked, code, edit outbox, index + 1, server, limit)
+  }
+
+  entries = file.waiting_entries()
+  if not entries.is_empty() {
+    draft = Draft {
+      lender,
+      artwork: file.artwork,
+      entries,
+      number: outbox.reports.size + 1,
+      date: today,
+      token: "{uuid.v4(Random.bytes(16))}",
+    }
+
+    limit = server.size_limit(lender.email)
+
+    // The report is first saved along with the status of its first message. So if the server
+    // refuses it before that, it leaves no trace.
+    outbox.add(plan(draft, server, limit))
+    send_report(edit locked, code, edit outbox, draft.number, server, limit)
+  }
+
+  if outbox.first_unconfirmed() is some(place) { fail unconfirmed(place) }
+  Console.print("{lender.name} has had every change to {file.artwork.code}.")
+}
+
+fn plan(draft: Draft, server: Server, limit: Size?) -> Report {
+  compose.plan(draft, server.sender, limit) catch e {
+    match e {
+      split.PhotosTooLarge(refusal) => {
+        for photo in refusal.photos { report_too_large(photo, refusal.text_size) }
+        fail over_limit("the report wasn't sent", refusal.limit, "Detach those photos")
+      }
+      split.TextTooLarge(refusal) => {
+        fail over_limit("the report's text alone is too large", refusal.limit, "Shorten its notes")
+      }
+      smtp.MessageError(why) => fail why
+    }
+  }
+}
+
+fn report_too_large(photo: split.Enclosure, text_size: Size) {
+  name = wording.sized(photo.name, photo.file_size)
+  needed = (text_size + photo.encoded_size).with_commas()
+  io.print_error("condition: {name} is too large even alone. Its message would be {needed} bytes.")
+}
+
+fn send_report(
+  edit locked: Locked,
+  code: Str,
+  edit outbox: Outbox,
+  number: Size,
+  server: Server,
+  limit: Size?,
+) {
+  report = outbox.reports[number - 1]
+  unsent = report.numbers_with(:unsent)
+
+  // A damaged photo is found before the lender has part of a report that can't be finished.
+  for message in unsent {
+    for photo in report.messages[message - 1].photos { _ = locked.read_photo(photo) }
+  }
+
+  for message in unsent {
+    text =
+      compose.write(report, message, server.sender, Clock.now(), photo => locked.read_photo(photo))
+    send_message(
+      edit locked,
+      code,
+      edit outbox,
+      Place { report: number, message },
+      text,
+      server,
+      limit,
+    )
+    photos = report.messages[message - 1].photos.size.with_noun("photo", "photos")
+    Console.print(
+      "Sent report {number}, message {message} of {report.messages.size}, with {photos}, to {report.email}."
+    )
+  }
+}
+
+fn send_message(
+  edit locked: Locked,
+  code: Str,
+  edit outbox: Outbox,
+  place: Place,
+  text: Str,
+  server: Server,
+  limit: Size?,
+) {
+  // The server is never given a message that's over its limit.
+  claim before Server.start(_, _, message) {
+    if limit is some(most) { message.size <= most }
+  }
+
+  // A message is only finished if it was unsent, and once the disk says that it no longer is.
+  claim Transfer.finish.calls.size <= 1
+  claim before Transfer.finish(_) {
+    (old outbox).status(place) is some(:unsent)
+      and last Locked.save_outbox(_, _, saved) returned _
+      and saved.status(place) is some(:unconfirmed)
+  }
+
+  // It only stops being unconfirmed on the server's word.
+  claim before Outbox.settle(_, _, has_arrived) {
+    last Transfer.finish returned outcome
+      and if has_arrived { outcome is :accepted } else { outcome is :refused(_) }
+  }
+
+  claim if succeeds { outbox.status(place) is some(:received) }
+
+  if limit is some(most) and text.size > most {
+    fail over_limit(
+      "{place} is too large now, and can't be split again",
+      most,
+      "Wait for a higher limit",
+    )
+  }
+
+  transfer = server.start(outbox.reports[place.report - 1].email, text)
+  outbox.begin(place)
+  locked.save_outbox(code, outbox)
+  match transfer.finish() {
+    :accepted => {
+      outbox.settle(place, true)
+      locked.save_outbox(code, outbox)
+    }
+    :refused(why) => {
+      outbox.settle(place, false)
+      locked.save_outbox(code, outbox)
+      fail why
+    }
+    :unknown(why) => {
+      Log.line("condition: {why}")
+      fail unconfirmed(place)
+    }
+  }
+}
+
+fn over_limit(problem: Str, limit: Size, advice: Str) -> error.Error {
+  message =
+    "{problem}. The server's limit is {limit.with_commas()} bytes. {advice}, or use another server."
+  error.other(system.unquoted_line(message))
+}
+
+fn unconfirmed(place: Place) -> error.Error {
+  error.other("{place} may or may not have arrived, so it won't be sent again. Ask the lender.")
+}

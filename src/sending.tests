@@ -1,0 +1,173 @@
+import codec
+import sha256
+import server/scenarios { read_file, remove_file, run_command, write_file }
+import ./fake_server { Ending, FakeServer, Letter, MailServer }
+import ./scene { crack, output_of, refusal_of, with_loan }
+
+with MailServer = FakeServer.new()
+
+fn contents_of(name: Str, size: Size) -> Text { name.repeat(size).first_bytes(size) }
+
+// Records one change with these photos, which are named 1.jpg, 2.jpg and so on.
+fn record_photos(sizes: [Size]) {
+  names = List.filled_by(sizes.size, index => "{index + 1}.jpg")
+  for index, name in names { write_file(name, contents_of(name, sizes[index])) }
+  _ = output_of("{crack} {names.join(" ")}")
+}
+
+// Runs `scene` with a change waiting that takes three messages.
+fn with_three_messages(scene: fn()) {
+  with_loan(() => {
+    MailServer.set_limit(5000)
+    record_photos([2000, 1000, 900, 2000])
+    scene()
+  })
+}
+
+fn between(text: Str, before: Str, after: Str) -> Str {
+  (_, some(rest)) = text.cut_text(before) else panic("it should have {before}")
+  rest.cut_text(after).0
+}
+
+// Returns the name and the contents of each attachment.
+fn attachments_in(letter: Letter) -> List<(Text, Text)> {
+  parts = letter.text.split_text("\r\n--=_")
+    .filter(part => part.contains("Content-Disposition: attachment"))
+  parts.map(part => {
+    bytes = codec.from_base64(between(part, "\r\n\r\n", "--")) else panic("it should be base64")
+    ("{between(part, `filename="`, `"`)}", bytes.utf8_lossy())
+  })
+}
+
+// Says which message each letter in the inbox is, as in "1: 2 of 3".
+fn arrived() -> List<Text> {
+  MailServer.inbox().map(letter => {
+    "{between(letter.text, "Condition report ", ":")}: {between(letter.text, "This is message ", ".")}"
+  })
+}
+
+const all_three: List<Text> = ["1: 1 of 3", "1: 2 of 3", "1: 3 of 3"]
+
+test "a report is split, and is sent only once" with scenarios {
+  with_three_messages(() => {
+    expect output_of("send L1") == """
+      Sent report 1, message 1 of 3, with 1 photo, to ines@nord.example.
+      Sent report 1, message 2 of 3, with 2 photos, to ines@nord.example.
+      Sent report 1, message 3 of 3, with 1 photo, to ines@nord.example.
+      Musée Nord has had every change to L1.
+
+      """
+    expect output_of("send L1") == "Musée Nord has had every change to L1.\n"
+    expect arrived() == all_three
+      and MailServer.inbox().all(letter => letter.to == "ines@nord.example")
+  })
+}
+
+type PhotoSize = Int where 1 <= it <= 4000
+type PhotoSizes = List<PhotoSize> where it.size <= 12
+type Limit = Int where 0 <= it <= 9000
+
+// The fake server checks each message's size.
+test "every photo arrives once, in numbered messages, or nothing is sent" (
+  sizes: PhotoSizes,
+  limit: Limit,
+) with scenarios {
+  with_loan(() => {
+    MailServer.set_limit(limit)
+    record_photos(sizes.map(size => Size(size)))
+    if run_command("send L1").exit_code != 0 {
+      expect MailServer.inbox().is_empty()
+
+      // Base64 adds less than two fifths, and the rest of a message is shorter than this.
+      expect limit > 0 and (sizes.max() else 0) * 7 / 5 + 1100 + 50 * sizes.size > limit
+      return
+    }
+
+    inbox = MailServer.inbox()
+    expect arrived() == List.filled_by(inbox.size, index => "1: {index + 1} of {inbox.size}")
+    expected = List.filled_by(
+      sizes.size,
+      index => ("change-1-{index + 1}.jpg", contents_of("{index + 1}.jpg", sizes[index])),
+    )
+    expect inbox.flat_map(attachments_in).sorted() == expected.sorted()
+    for letter in inbox {
+      listed = between(letter.text, "Photos in this message:\r\n", "\r\n\r\n")
+        .lines()
+        .filter(line => line != "  none")
+      expect listed.map(line => "{between(line, "  ", " (")}")
+        == attachments_in(letter).map(file => file.0)
+      expect letter.text.contains("What:  New crack\r\n  Where: Lower left\r\n")
+    }
+  })
+}
+
+test "photos that are too large are named, and nothing goes until they're taken out"
+    with scenarios {
+  with_loan(() => {
+    MailServer.set_limit(5000)
+    record_photos([4000, 100, 9000])
+    expect refusal_of("send L1") == """
+      change-1-1.jpg (4,000 bytes) is too large even alone. Its message would be 6,538 bytes.
+      condition: change-1-3.jpg (9,000 bytes) is too large even alone. Its message would be 13,376 bytes.
+      condition: the report wasn't sent. The server's limit is 5,000 bytes. Detach those photos, or use another server.
+      """
+    expect arrived() == [] and output_of("show L1").contains("3.jpg (9,000 bytes)")
+    _ = output_of("detach L1 1 1.jpg") + output_of("detach L1 1 3.jpg") + output_of("send L1")
+    expect arrived() == ["1: 1 of 1"]
+  })
+}
+
+test "a later report has only the later changes, and what was reported can't be altered"
+    with scenarios {
+  with_loan(() => {
+    _ = output_of("{crack} a.jpg") + output_of("send L1")
+    edit_command = each("attach L1 1 b.png", "detach L1 1 a.jpg", "discard L1 1", "note L1 1")
+    expect refusal_of(edit_command) == "that change went out in report 1, so record a new one"
+    _ = output_of("record L1 --what Dent --where Frame") + output_of("send L1")
+    expect arrived() == ["1: 1 of 1", "2: 1 of 1"]
+    expect MailServer.inbox()[1].text.contains("Dent")
+      and not MailServer.inbox()[1].text.contains("crack")
+  })
+}
+
+test "a report that was cut short goes on as it began, though the limit and the address changed"
+    with scenarios {
+  with_three_messages(() => {
+    MailServer.set_endings([:accept, :defer])
+    expect refusal_of("send L1").contains("try later")
+    MailServer.set_limit(0)
+    _ = output_of("lender 'Musée Nord' new@nord.example") + output_of(crack) + output_of("send L1")
+    expect arrived() == all_three + ["2: 1 of 1"]
+    expect MailServer.inbox().map(letter => between(letter.to, "", "@"))
+      == ["ines", "ines", "ines", "new"]
+  })
+}
+
+test "a report that was refused from the start can be corrected and planned again" with scenarios {
+  with_three_messages(() => {
+    _ = output_of("lender 'Musée Nord' nobody@nord.example")
+    expect refusal_of("send L1").contains("no such user")
+    _ = output_of("lender 'Musée Nord' ines@nord.example")
+    MailServer.set_endings([:defer])
+    expect refusal_of("send L1").contains("try later")
+    MailServer.set_limit(0)
+    _ = output_of("attach L1 1 a.jpg") + output_of("send L1")
+    expect arrived() == ["1: 1 of 1"]
+  })
+}
+
+test "a photo whose copy is damaged stops the whole report" with scenarios {
+  with_three_messages(() => {
+    copy_path = "data/photos/{codec.hex(sha256.sha256(contents_of("4.jpg", 2000)))}"
+    if each(true, false) { remove_file(copy_path) } else { write_file(copy_path, "x") }
+    expect refusal_of("send L1").starts_with("the copy of change-1-4.jpg") and arrived() == []
+  })
+}
+
+test "a missing setting is named" with scenarios {
+  with_three_messages(() => {
+    expect refusal_of("SMTP_SERVER= send L1", 2).contains("SMTP_SERVER")
+    expect refusal_of("SMTP_USER=ann SMTP_PASSWORD=x send L1", 2).contains("never sent without TLS")
+    expect refusal_of("SMTP_TLS=starttls send L1").contains("TLS") and arrived() == []
+  })
+}
