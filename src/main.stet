@@ -8,6 +8,7 @@ import zone
 import ./fields { Email, Line }
 import ./mailer { Server }
 import ./notes
+import ./outbox { Place }
 import ./overview
 import ./register { Artwork, Finding, Lender, Register }
 import ./sending
@@ -27,8 +28,9 @@ type Command =
   | detach(artwork: Line, change: Size, photo: Line)  // take a photo out of a change, by its name
   | discard(artwork: Line, change: Size)  // take back a change that was recorded by mistake
   | send(artwork: Line)  // email the lender the changes that it hasn't had
-  | show(artwork: Line)  // print an artwork's changes
-  | list  // list the lenders and their artworks
+  | settle(artwork: Line, report: Size, message: Size, answer: Answer)  // record if a message came
+  | show(artwork: Line)  // print an artwork's changes and reports
+  | list  // list the lenders and their artworks, and what's still to be sent
 
 data Loan {
   title: Line,   // the artwork's title
@@ -40,6 +42,9 @@ data Details {
   location: Line,    // where it is on the object
   date: time.Date?,  // when it was noticed, if not today
 }
+
+// What the lender says of an unconfirmed message.
+type Answer = received | lost
 
 type Photos = List<cli.File> where it.size > 0
 
@@ -80,6 +85,14 @@ fn run(command: Command, folder: Path) {
       Console.print("Discarded change {number}.")
     }
     :send(code) => sending.send(folder, code, Server.from_settings(), today())
+    :settle(code, report, message, answer) => {
+      place = Place { report, message }
+      store.update(folder, (edit register) => {
+        register.update_outbox(code, (edit outbox) => outbox.settle(place, answer is :received))
+      })
+
+      Console.print("Recorded that {place} was {answer.name}.")
+    }
     :show(code) => {
       (lender, file) = store.load(folder).loan(code)
       io.write_stdout(overview.one_loan(lender, file))

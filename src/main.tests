@@ -13,8 +13,8 @@ test "artworks are listed under their lenders" with scenarios {
       == "New reports for tate go to new@tate.example.\n"
     expect output_of("list") == """
       Musée Nord <ines@nord.example>
-        L1    Harbour at Dusk
-        L.20  Vase
+        L1    Harbour at Dusk  nothing to send
+        L.20  Vase             nothing to send
       Tate <new@tate.example>
 
       """
@@ -49,10 +49,12 @@ test "changes are recorded with their photos, and can be corrected" with scenari
         Where: Lower left
         Photo: a.jpg (5 bytes)
         Photo: b.png (6 bytes)
+        Waiting to be sent.
 
       Change 3, noticed 2027-01-06
         What:  Dent
         Where: Frame
+        Waiting to be sent.
 
       """
   })

@@ -45,7 +45,7 @@ pub fn send(folder: Path, code: Str, server: Server, today: time.Date) {
     send_report(edit locked, code, edit outbox, draft.number, server, limit)
   }
 
-  if outbox.first_unconfirmed() is some(place) { fail unconfirmed(place) }
+  if outbox.first_unconfirmed() is some(place) { fail unconfirmed(code, place) }
   Console.print("{lender.name} has had every change to {file.artwork.code}.")
 }
 
@@ -158,7 +158,7 @@ fn send_message(
     }
     :unknown(why) => {
       Log.line("condition: {why}")
-      fail unconfirmed(place)
+      fail unconfirmed(code, place)
     }
   }
 }
@@ -169,6 +169,7 @@ fn over_limit(problem: Str, limit: Size, advice: Str) -> error.Error {
   error.other(system.unquoted_line(message))
 }
 
-fn unconfirmed(place: Place) -> error.Error {
-  error.other("{place} may or may not have arrived, so it won't be sent again. Ask the lender.")
+fn unconfirmed(code: Str, place: Place) -> error.Error {
+  command: LogLine = "condition settle {code} {place.report} {place.message} received|lost"
+  error.other("{place} may or may not have arrived. Ask the lender, and then run: {command}")
 }

@@ -1,5 +1,6 @@
 import codec
 import sha256
+import tasks
 import server/scenarios { read_file, remove_file, run_command, write_file }
 import ./fake_server { Ending, FakeServer, Letter, MailServer }
 import ./scene { crack, output_of, refusal_of, with_loan }
@@ -169,5 +170,74 @@ test "a missing setting is named" with scenarios {
     expect refusal_of("SMTP_SERVER= send L1", 2).contains("SMTP_SERVER")
     expect refusal_of("SMTP_USER=ann SMTP_PASSWORD=x send L1", 2).contains("never sent without TLS")
     expect refusal_of("SMTP_TLS=starttls send L1").contains("TLS") and arrived() == []
+  })
+}
+
+test "a message that got no answer waits for the lender's word" with scenarios {
+  with_three_messages(() => {
+    ending = each(Ending.hang_up, :accept_and_hang_up, :accept_and_stall)
+    MailServer.set_endings([:accept, ending])
+    question = "message 2 of report 1 may or may not have arrived. Ask the lender, and then run: condition settle L1 1 2 received|lost"
+    expect refusal_of("send L1").ends_with(question)
+    expect output_of("list").ends_with("report 1 is unfinished\n")
+    expect output_of("show L1").ends_with("""
+      ines@nord.example: unfinished
+        Message 1 of 3, received: change-1-1.jpg
+        Message 2 of 3, unconfirmed: change-1-2.jpg, change-1-3.jpg
+        Message 3 of 3, unsent: change-1-4.jpg
+
+      """)
+
+    // The other messages don't wait for it.
+    expect refusal_of("send L1") == question and arrived().last() == "1: 3 of 3"
+    expect refusal_of("settle L1 1 1 lost") == "message 1 of report 1 isn't waiting to be settled"
+
+    answer = if ending is :hang_up { "lost" } else { "received" }
+    expect output_of("settle L1 1 2 {answer}")
+      == "Recorded that message 2 of report 1 was {answer}.\n"
+    _ = output_of("send L1")
+    expect arrived().sorted() == all_three
+    expect output_of("show L1").contains("ines@nord.example: received\n")
+    expect output_of("list").ends_with("nothing to send\n")
+  })
+}
+
+// Does as the registrar would after a failure, with a lender that answers truthfully.
+fn settle_and_send() {
+  for number in 1..=3 {
+    shown = output_of("show L1")
+    has_arrived = arrived().has("1: {number} of 3")
+    expect has_arrived or not shown.contains("Message {number} of 3, received")
+    if shown.contains("Message {number} of 3, unconfirmed") {
+      _ = output_of("settle L1 1 {number} {if has_arrived { "received" } else { "lost" }}")
+    }
+  }
+
+  _ = output_of("send L1")
+}
+
+test "whatever fails, the lender ends up with each message once" with scenarios {
+  with_three_messages(() => {
+    MailServer.set_endings(if each(true, false) { [] } else { [:accept, :defer] })
+    ran = simulate(() => run_command("send L1"))
+    expect ran.exit_code != 0 or arrived() == all_three
+
+    // Trying again without asking the lender is safe too.
+    _ = run_command("send L1")
+    settle_and_send()
+    expect arrived().sorted() == all_three
+  })
+}
+
+test "two people can send while a third records a change" with scenarios {
+  with_three_messages(() => {
+    commands = ["send L1", "send L1", "record L1 --what Dent --where Frame"]
+    _ = simulate(only: [], () => tasks.map_index(3, index => output_of(commands[index])))
+    _ = output_of("send L1")
+
+    // The dent was either in time for the first report, or is in a second.
+    with_dent = MailServer.inbox().count(letter => letter.text.contains("Dent"))
+    expect (arrived(), with_dent) == (all_three, 3)
+      or (arrived(), with_dent) == (all_three + ["2: 1 of 1"], 1)
   })
 }

@@ -29,6 +29,9 @@ pub fn data_folder() -> Path {
 pub fn load(folder: Path) -> Register {
   file: Path = "{folder}/register.json"
   saved = io.read(file) catch io.Error { reason: :missing, .. } { return Register.new() }
+
+  // A run that was killed as it saved may have left a register that a power cut would take back.
+  io.sync(folder)
   tree = json.decode_saved<Tree>(saved) catch e {
     fail Damaged { file: file.display(), why: "{e}" }
   }
