@@ -9,11 +9,13 @@ import ./register { Artwork, Entry, Lender, Photo }
 import ./split { Enclosure }
 import ./wording
 
-// All that goes into a new report. `entries` are the changes that it tells of.
+// All that goes into a new report. `entries` are the changes that it tells of, and `replaces` has
+// the numbers of the withdrawn reports that they were in.
 pub data Draft {
   lender: Lender,
   artwork: Artwork,
   entries: List<Entry>,
+  replaces: List<Size> = [],
   number: Size,
   date: time.Date,
   token: Text,
@@ -26,7 +28,9 @@ pub fn plan(draft: Draft, sender: Mailbox, limit: Size?) -> Report {
     lender: draft.lender.name,
     email: draft.lender.email,
     subject: wording.report_subject(draft.artwork, draft.number),
-    text: wording.report_text(draft.lender, draft.artwork, draft.number, draft.date, draft.entries),
+    text: wording.report_text(
+      draft.lender, draft.artwork, draft.number, draft.date, draft.entries, draft.replaces,
+    ),
     changes: draft.entries.map(entry => entry.change.number),
     messages: [],
   }

@@ -29,6 +29,7 @@ type Command =
   | discard(artwork: Line, change: Size)  // take back a change that was recorded by mistake
   | send(artwork: Line)  // email the lender the changes that it hasn't had
   | settle(artwork: Line, report: Size, message: Size, answer: Answer)  // record if a message came
+  | withdraw(artwork: Line, report: Size)  // give up on a report, and send its changes anew
   | show(artwork: Line)  // print an artwork's changes and reports
   | list  // list the lenders and their artworks, and what's still to be sent
 
@@ -92,6 +93,13 @@ fn run(command: Command, folder: Path) {
       })
 
       Console.print("Recorded that {place} was {answer.name}.")
+    }
+    :withdraw(code, report) => {
+      store.update(folder, (edit register) => {
+        register.update_outbox(code, (edit outbox) => outbox.withdraw(report))
+      })
+
+      Console.print("Withdrew report {report}. Its changes will go in the next one.")
     }
     :show(code) => {
       (lender, file) = store.load(folder).loan(code)

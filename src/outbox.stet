@@ -51,19 +51,33 @@ fn repeats(later: Report, earlier: Report) -> Bool {
   not earlier.is_withdrawn and later.changes.any(change => earlier.changes.has(change))
 }
 
-pub type Refusal = not_unconfirmed(Place)
+pub type Refusal =
+  | not_unconfirmed(Place)
+  | not_unfinished(report: Size)
+  | has_unconfirmed(report: Size)
 
 pub Refusal is Shown {
   fn text(self) -> LogLine {
     match self {
       :not_unconfirmed(place) => "{place} isn't waiting to be settled"
+      :not_unfinished(report) => "there is no unfinished report {report}"
+      :has_unconfirmed(report) => "report {report} has an unconfirmed message, so settle that first"
     }
   }
 }
 
 pub fn Outbox.new() -> Outbox { Outbox {} }
 
-pub fn Report.is_received(self) -> Bool { @messages.all(message => message.status is :received) }
+pub type Progress = unfinished | received | withdrawn
+
+pub fn Report.progress(self) -> Progress {
+  claim if result is :received {
+    every message in @messages { message.status is :received }
+  }
+
+  if @is_withdrawn { return :withdrawn }
+  if @messages.all(message => message.status is :received) { :received } else { :unfinished }
+}
 
 // Returns the numbers of the messages that have this status.
 pub fn Report.numbers_with(self, status: Status) -> List<Size> {
@@ -126,4 +140,32 @@ pub fn Outbox.settle(edit self, place: Place, has_arrived: Bool) {
   // Forgetting it lets the registrar correct its changes, or the lender's address.
   is_untouched = messages.all(message => message.status is :unsent)
   if is_untouched and place.report == @reports.size { _ = @reports.pop() }
+}
+
+// Gives up on a report that can't be finished, so that its changes wait for a new one.
+pub fn Outbox.withdraw(edit self, number: Size) {
+  // The lender certainly lacks part of it, so the new report isn't a second copy.
+  claim if succeeds {
+    (old @reports)[number - 1].messages.any(message => message.status is :unsent)
+  }
+
+  edit report = @reports.get(number - 1) else fail Refusal.not_unfinished(number)
+  if report.progress() is not :unfinished { fail Refusal.not_unfinished(number) }
+  if report.messages.any(message => message.status is :unconfirmed) {
+    fail Refusal.has_unconfirmed(number)
+  }
+
+  report.is_withdrawn = true
+}
+
+// Returns the numbers of the withdrawn reports that told of any of these changes.
+pub fn Outbox.withdrawn_with(self, changes: [Size]) -> List<Size> {
+  var numbers = List<Size>()
+  for index, report in @reports {
+    if report.is_withdrawn and report.changes.any(change => changes.has(change)) {
+      numbers.push(index + 1)
+    }
+  }
+
+  numbers
 }

@@ -21,9 +21,9 @@ test "a report is received once all of its messages are" {
   outbox.add(report_with([1, 2], 2))
   outbox.try_sending(1, 1, true)
   outbox.try_sending(1, 2, false)
-  expect not outbox.reports[0].is_received()
+  expect outbox.reports[0].progress() is :unfinished
   outbox.try_sending(1, 2, true)
-  expect outbox.reports[0].is_received()
+  expect outbox.reports[0].progress() is :received
   expect outbox.report_of(2) == 1 and outbox.report_of(3) is none
 }
 
@@ -42,4 +42,20 @@ test "only an unconfirmed message can be settled" {
   outbox.try_sending(1, 1, true)
   place = Place { report: each(0..=2), message: each(0..=3) }
   expect outbox.settle(place, each(true, false)) fails Refusal.not_unconfirmed(place)
+}
+
+test "only a report that the lender certainly lacks part of can be withdrawn" {
+  var outbox = Outbox.new()
+  outbox.add(report_with([1], 1))
+  outbox.try_sending(1, 1, true)
+  outbox.add(report_with([2], 2))
+  outbox.begin(Place { report: 2, message: 1 })
+  number = each(0, 1, 3)
+  expect outbox.withdraw(number) fails Refusal.not_unfinished(number)
+  expect outbox.withdraw(2) fails Refusal.has_unconfirmed(2)
+
+  outbox.settle(Place { report: 2, message: 1 }, true)
+  outbox.withdraw(2)
+  expect outbox.report_of(2) is none and outbox.withdrawn_with([1, 2]) == [2]
+  expect outbox.withdraw(2) fails Refusal.not_unfinished(2)
 }

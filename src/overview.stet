@@ -20,7 +20,7 @@ pub fn all_loans(tree: Tree) -> Text {
 fn summary(file: ArtworkFile) -> Text {
   var owed = List<Text>()
   for index, report in file.artwork.outbox.reports {
-    if not report.is_received() { owed.push("report {index + 1} is unfinished") }
+    if report.progress() is :unfinished { owed.push("report {index + 1} is unfinished") }
   }
 
   waiting = file.waiting_entries().size
@@ -55,8 +55,7 @@ fn describe_entry(entry: Entry, report: Size?) -> Text {
 }
 
 fn describe_report(report: Report, number: Size) -> Text {
-  state = if report.is_received() { "received" } else { "unfinished" }
-  var text = "Report {number}, {report.date}, to {report.email}: {state}\n"
+  var text = "Report {number}, {report.date}, to {report.email}: {report.progress().name}\n"
   for index, message in report.messages {
     names = message.photos.map(photo => photo.name).join(", ")
     text.add("  Message {index + 1} of {report.messages.size}, {message.status.name}: ")

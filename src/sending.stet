@@ -32,6 +32,7 @@ pub fn send(folder: Path, code: Str, server: Server, today: time.Date) {
       lender,
       artwork: file.artwork,
       entries,
+      replaces: outbox.withdrawn_with(entries.map(entry => entry.change.number)),
       number: outbox.reports.size + 1,
       date: today,
       token: "{uuid.v4(Random.bytes(16))}",
@@ -139,7 +140,7 @@ fn send_message(
     fail over_limit(
       "{place} is too large now, and can't be split again",
       most,
-      "Wait for a higher limit",
+      "Withdraw the report",
     )
   }
 

@@ -144,6 +144,23 @@ test "a report that was cut short goes on as it began, though the limit and the 
   })
 }
 
+test "a report that no longer fits is stopped, and can be replaced" with scenarios {
+  with_loan(() => {
+    MailServer.set_limit(5000)
+    record_photos([1000, 1000, 1000, 1000])
+    MailServer.set_endings([:accept, :defer])
+    _ = refusal_of("send L1")
+    MailServer.set_limit(3000)
+    expect refusal_of("send L1").starts_with("message 2 of report 1 is too large now")
+    expect output_of("withdraw L1 1") == "Withdrew report 1. Its changes will go in the next one.\n"
+    expect output_of("list").ends_with("Dusk  1 change to send\n")
+    _ = output_of("send L1")
+    expect arrived() == ["1: 1 of 2", "2: 1 of 4", "2: 2 of 4", "2: 3 of 4", "2: 4 of 4"]
+    expect MailServer.inbox()[1..].all(letter => letter.text.contains("This replaces report 1,"))
+    expect output_of("show L1").contains("ines@nord.example: withdrawn\n")
+  })
+}
+
 test "a report that was refused from the start can be corrected and planned again" with scenarios {
   with_three_messages(() => {
     _ = output_of("lender 'Musée Nord' nobody@nord.example")

@@ -14,9 +14,14 @@ pub fn report_text(
   number: Size,
   date: time.Date,
   entries: [Entry],
+  replaces: [Size],
 ) -> Text {
   var text = "Condition report {number}, {date}\n"
   text.add("Artwork: {artwork.title} (our number {artwork.code})\nLender:  {lender.name}\n")
+  for earlier in replaces {
+    text.add("This replaces report {earlier}, which couldn't be sent in full.\n")
+  }
+
   for entry in entries {
     text.add("\n{describe_change(entry)}")
     for photo in entry.photos {
