@@ -161,7 +161,10 @@ fn Session.open(server: Server, to: Email, size: Size) -> Session {
     options,
   ) else fail error.other("the domain in SMTP_FROM isn't a host name")
 
-  connection = net.connect(server.address.host, server.address.port)
+  connection = net.connect(server.address.host, server.address.port) catch e {
+    fail error.other("the mail server can't be reached: {e}")
+  }
+
   if server.security is :implicit { secure(connection, server) }
   Session { connection, client }
 }

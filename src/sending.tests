@@ -182,9 +182,11 @@ test "a photo whose copy is damaged stops the whole report" with scenarios {
   })
 }
 
-test "a missing setting is named" with scenarios {
+test "a missing or wrong setting is explained" with scenarios {
   with_three_messages(() => {
     expect refusal_of("SMTP_SERVER= send L1", 2).contains("SMTP_SERVER")
+    expect refusal_of("SMTP_SERVER=127.0.0.1:1 send L1")
+      .starts_with("the mail server can't be reached")
     expect refusal_of("SMTP_USER=ann SMTP_PASSWORD=x send L1", 2).contains("never sent without TLS")
     expect refusal_of("SMTP_TLS=starttls send L1").contains("TLS") and arrived() == []
   })
