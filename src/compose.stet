@@ -22,6 +22,12 @@ pub data Draft {
 }
 
 pub fn plan(draft: Draft, sender: Mailbox, limit: Size?) -> Report {
+  // The report's messages hold each photo of each of its changes once, and no other.
+  claim if succeeds {
+    result.messages.flat_map(message => message.photos).map(photo => photo.digest)
+      == draft.entries.flat_map(entry => entry.photos).map(photo => photo.digest)
+  }
+
   var report = Report {
     token: draft.token,
     date: draft.date,
@@ -35,15 +41,10 @@ pub fn plan(draft: Draft, sender: Mailbox, limit: Size?) -> Report {
     messages: [],
   }
 
-  var photos = List<Enclosure>()
-  for entry in draft.entries {
-    for photo in entry.photos {
-      photos.push(enclose(wording.attachment_name(entry, photo), photo, sender))
-    }
-  }
-
+  photos = enclose_all(draft.entries, sender)
   batches = split.divide(photos, text_size(report, sender, photos.size), limit)
   report.messages = batches.map(batch => Message { photos: batch })
+  proof flat_map_same(report.messages, message => message.photos, batches, batch => batch)
   report
 }
 
@@ -111,6 +112,29 @@ fn text_size(report: Report, sender: Mailbox, photo_count: Size) -> Size {
     .open_writer(measuring_time, message_id("", 1), edit out)
   writer.end_mime_parts(edit out)
   out.size
+}
+
+fn enclose_all(entries: [Entry], sender: Mailbox) -> List<Enclosure> {
+  claim if succeeds {
+    result.map(photo => photo.digest)
+      == entries.flat_map(entry => entry.photos).map(photo => photo.digest)
+  }
+
+  var enclosures = List<Enclosure>()
+  for at, entry in entries {
+    invariant enclosures.map(photo => photo.digest)
+      == entries[..at].flat_map(done => done.photos).map(photo => photo.digest)
+
+    for index, photo in entry.photos {
+      invariant enclosures.map(held => held.digest)
+        == entries[..at].flat_map(done => done.photos).map(held => held.digest)
+          + entry.photos[..index].map(held => held.digest)
+
+      enclosures.push(enclose(wording.attachment_name(entry, photo), photo, sender))
+    }
+  }
+
+  enclosures
 }
 
 // A photo adds its line in the text, its part's headers and its base64.
