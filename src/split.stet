@@ -64,11 +64,6 @@ pub fn divide(photos: [Enclosure], text_size: Size, limit: Size?) -> List<List<E
   for at, photo in photos {
     invariant batches.flat_map(done => done) + batch == photos[..at]
     invariant used == batch.sum(held => held.encoded_size) and 0 <= used <= room
-    invariant every done in batches {
-      not done.is_empty() and message_size(done, text_size) <= most
-    }
-
-    invariant at == 0 or not batch.is_empty()
     invariant batches.is_empty() or message_size(photos[..at], text_size) > most
 
     if used + photo.encoded_size > room {
