@@ -22,3 +22,26 @@
 5. No lender is sent a report, or a message of one, twice, whatever fails or is run again.
 6. A report is shown as received only if all of its messages were, and every recorded change is
    either in a report or shown as waiting for one.
+
+## Other rules
+- A report is about one artwork, and has all of its changes that aren't in a report yet. Reports and
+  changes are numbered from one for each artwork. A discarded change's number isn't used again.
+- A report with no photos, or one that fits in one message, is still "message 1 of 1".
+- Photos are sent in order of their change and then their name, as change-N-NAME. A message is
+  filled until the next photo doesn't fit, so the order is kept even if that takes more messages.
+- The size estimate allows for as many messages as there are photos. With ten photos or more, it can
+  be a few bytes over the real size, and it's never under.
+- A server that advertises no limit, or a limit of 0, gets the whole report in one message.
+- Once the lender may have any of a report, its text, address and split are fixed, and its changes
+  can't be altered. If the lender turns out to have none of the latest report, it's forgotten.
+- `send` finishes earlier reports first, and stops at the first failure. An unconfirmed message from
+  an earlier run holds nothing up, but `send` exits with 1 until it's settled.
+- A withdrawn report's changes and photos all go again in the next one, even those that had arrived.
+  If they're all discarded instead, the lender isn't told of the withdrawal.
+- A photo is copied when it's attached, and the copy is kept even if it's detached. Any file but an
+  empty one counts as a photo. One change can't have two with the same name.
+- Lenders' names, artworks' numbers and photos' names are matched without regard to case.
+- Names, titles, descriptions and locations are one line each, and addresses are ASCII. A control
+  character in a note or a photo's name is shown and sent as U+FFFD, apart from a note's tabs.
+- If a note can't be saved, because it was changed or sent while the editor was open, it's printed.
+- Commands that change the register take turns, so they wait for a `send` to end.
