@@ -64,6 +64,44 @@ test "a report is split, and is sent only once" with scenarios {
   })
 }
 
+fn message_ids() -> List<Text> {
+  MailServer.inbox().map(letter => "{between(letter.text, "\r\nMessage-ID: <", ">")}")
+}
+
+// A mailbox may drop a message whose id it has seen, and its photos with it.
+test "no two messages have the same id" with scenarios {
+  with_three_messages(() => {
+    // A report is cut short, and replaced by one with the same photos.
+    MailServer.set_endings([:accept, :accept, :defer])
+    _ = refusal_of("send L1") + output_of("withdraw L1 1") + output_of("send L1")
+    _ = output_of(crack) + output_of("send L1")
+
+    // Another artwork has the same report and message numbers, and so does another register.
+    for (folder, code) in [("data", "L2"), ("other", "L1")] {
+      for command in [
+        "lender 'Musée Nord' ines@nord.example",
+        "artwork {code} --title 'Harbour at Dusk' --lender 'Musée Nord'",
+        crack.replace("L1", code),
+        "send {code}",
+      ] {
+        _ = output_of("CONDITION_DATA={folder} {command}")
+      }
+    }
+
+    expect message_ids().size == 8 and Set.of(message_ids()).size == 8
+  })
+}
+
+// If the lender was wrong to say that it was lost, its mailbox can still tell that it's a repeat.
+test "a message that's sent again keeps its id" with scenarios {
+  with_three_messages(() => {
+    MailServer.set_endings([:accept, :accept_and_hang_up])
+    _ = refusal_of("send L1") + output_of("settle L1 1 2 lost") + output_of("send L1")
+    expect arrived() == ["1: 1 of 3", "1: 2 of 3", "1: 2 of 3", "1: 3 of 3"]
+    expect message_ids()[1] == message_ids()[2] and Set.of(message_ids()).size == 3
+  })
+}
+
 type PhotoSize = Int where 1 <= it <= 4000
 type PhotoSizes = List<PhotoSize> where it.size <= 12
 type Limit = Int where 0 <= it <= 9000
@@ -86,6 +124,7 @@ test "every photo arrives once, in numbered messages, or nothing is sent" (
 
     inbox = MailServer.inbox()
     expect arrived() == List.filled_by(inbox.size, index => "1: {index + 1} of {inbox.size}")
+    expect Set.of(message_ids()).size == inbox.size
     expected = List.filled_by(
       sizes.size,
       index => ("change-1-{index + 1}.jpg", contents_of("{index + 1}.jpg", sizes[index])),

@@ -96,6 +96,9 @@ def record(code, photos):
         os.remove(name)
 
 
+message_ids = set()
+
+
 def check_report(inbox, photos):
     arrived = []
     for number, raw in enumerate(inbox, 1):
@@ -103,6 +106,8 @@ def check_report(inbox, photos):
         message = email.message_from_bytes(raw, policy=email.policy.default)
         assert message["To"] == "Musée Nord <ines@nord.example>", message["To"]
         assert message["Subject"].endswith(f"message {number} of {len(inbox)}"), message["Subject"]
+        assert message["Message-ID"] not in message_ids, message["Message-ID"]
+        message_ids.add(message["Message-ID"])
 
         heading, report = message.get_body().get_content().split("\r\n\r\n", 1)
         assert heading.startswith(f"This is message {number} of {len(inbox)}."), heading
