@@ -29,8 +29,8 @@
 - A report with no photos, or one that fits in one message, is still "message 1 of 1".
 - Photos are sent in order of their change and then their name, as change-N-NAME. A message is
   filled until the next photo doesn't fit, so the order is kept even if that takes more messages.
-- The size estimate allows for as many messages as there are photos. With ten photos or more, it can
-  be a few bytes over the real size, and it's never under.
+- The size estimate is exact for a report with fewer than ten photos. It allows for as many messages
+  as there are photos, so with ten or more it can be a few bytes over. It's never under.
 - A server that advertises no limit, or a limit of 0, gets the whole report in one message.
 - Once the lender may have any of a report, its text, address and split are fixed, and its changes
   can't be altered. If the lender turns out to have none of the latest report, it's forgotten.

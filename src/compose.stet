@@ -41,7 +41,7 @@ pub fn plan(draft: Draft, sender: Mailbox, limit: Size?) -> Report {
     messages: [],
   }
 
-  photos = enclose_all(draft.entries, sender)
+  photos = enclose_all(draft.entries, sender, is_text_quoted(report, sender))
   batches = split.divide(photos, text_size(report, sender, photos.size), limit)
   report.messages = batches.map(batch => Message { photos: batch })
   proof flat_map_same(report.messages, message => message.photos, batches, batch => batch)
@@ -99,22 +99,31 @@ table media_type(extension: Str) -> Str {
   else            => "application/octet-stream"
 }
 
-// Estimates are made for a day with two digits, so that they hold whenever the message is sent.
-const measuring_time = Moment.epoch() + 24h * 27
+// A Date header has the same size on every day, so estimates hold whenever the message is sent.
+const measuring_time = Moment.epoch()
 
 // Returns the size of one of this report's messages, apart from what its photos add. The total
 // isn't known yet, so this allows for the most that there could be, which is one for each photo.
 fn text_size(report: Report, sender: Mailbox, photo_count: Size) -> Size {
   most = max(photo_count, 1)
   listing = if photo_count == 0 { wording.photo_listing([]) } else { "" }
+  size_without_photos(mail_for(report, sender, most, most, listing))
+}
+
+// Returns true if the report's text goes as quoted-printable, in which an = takes three bytes.
+fn is_text_quoted(report: Report, sender: Mailbox) -> Bool {
+  size_without_photos(mail_for(report, sender, 1, 1, "="))
+    > size_without_photos(mail_for(report, sender, 1, 1, "a"))
+}
+
+fn size_without_photos(mail: Mail) -> Size {
   var out = ""
-  var writer = mail_for(report, sender, most, most, listing)
-    .open_writer(measuring_time, message_id("", 1), edit out)
+  var writer = mail.open_writer(measuring_time, message_id("", 1), edit out)
   writer.end_mime_parts(edit out)
   out.size
 }
 
-fn enclose_all(entries: [Entry], sender: Mailbox) -> List<Enclosure> {
+fn enclose_all(entries: [Entry], sender: Mailbox, is_quoted: Bool) -> List<Enclosure> {
   claim if succeeds {
     result.map(photo => photo.digest)
       == entries.flat_map(entry => entry.photos).map(photo => photo.digest)
@@ -130,7 +139,7 @@ fn enclose_all(entries: [Entry], sender: Mailbox) -> List<Enclosure> {
         == entries[..at].flat_map(done => done.photos).map(held => held.digest)
           + entry.photos[..index].map(held => held.digest)
 
-      enclosures.push(enclose(wording.attachment_name(entry, photo), photo, sender))
+      enclosures.push(enclose(wording.attachment_name(entry, photo), photo, sender, is_quoted))
     }
   }
 
@@ -138,8 +147,9 @@ fn enclose_all(entries: [Entry], sender: Mailbox) -> List<Enclosure> {
 }
 
 // A photo adds its line in the text, its part's headers and its base64.
-fn enclose(name: Str, photo: Photo, sender: Mailbox) -> Enclosure {
-  line_size = smtp.quoted_printable(wording.listing_line(name, photo.size)).size
+fn enclose(name: Str, photo: Photo, sender: Mailbox, is_quoted: Bool) -> Enclosure {
+  line = wording.listing_line(name, photo.size)
+  line_size = if is_quoted { smtp.quoted_printable(line).size } else { line.size + "\r".size }
   encoded_size = line_size + part_headers_size(name, sender) + split.base64_size(photo.size)
   Enclosure { name, digest: photo.digest, file_size: photo.size, encoded_size }
 }
