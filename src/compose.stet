@@ -24,11 +24,67 @@ pub data Draft {
 pub fn plan(draft: Draft, sender: Mailbox, limit: Size?) -> Report {
   // The report's messages hold each photo of each of its changes once, and no other.
   claim if succeeds {
-    result.messages.flat_map(message => message.photos).map(photo => photo.digest)
-      == draft.entries.flat_map(entry => entry.photos).map(photo => photo.digest)
+    result.messages.flat_map(message => message.photos).map(photo => label_of(photo))
+      == draft.entries.flat_map(entry => labels_in(entry))
   }
 
-  var report = Report {
+  // It's a new report to this lender, and counts just these changes as reported.
+  claim if succeeds {
+    result.changes == draft.entries.map(entry => entry.change.number)
+      and result.email == draft.lender.email
+      and result.token == draft.token
+      and not result.is_withdrawn
+      and result.messages.size >= 1
+      and every message in result.messages { message.status is :unsent }
+  }
+
+  // Each message's estimated size is within the limit.
+  claim if succeeds and limit is some(most) {
+    sizes = estimate(draft, sender)
+    result.messages.flat_map(message => message.photos) == sizes.photos
+      and every message in result.messages {
+        sizes.text_size + message.photos.sum(photo => photo.encoded_size) <= most
+      }
+  }
+
+  // It's refused just when something can't fit alone, and the refusal lists every such photo.
+  claim if estimate(draft, sender) returns sizes {
+    fails
+      == (limit is some(most) and not split.each_fits_alone(sizes.photos, sizes.text_size, most))
+  }
+
+  claim if fails split.PhotosTooLarge(refusal) {
+    sizes = estimate(draft, sender)
+    limit is some(most)
+      and refusal.photos
+        == sizes.photos.filter(photo => sizes.text_size + photo.encoded_size > most)
+  }
+
+  sizes = estimate(draft, sender)
+  batches = split.divide(sizes.photos, sizes.text_size, limit)
+  report = Report { ..outline(draft), messages: batches.map(batch => Message { photos: batch }) }
+  proof flat_map_same(report.messages, message => message.photos, batches, batch => batch)
+  report
+}
+
+// What tells one photo of a report from another.
+spec data Label { name: [u8], digest: [u8], size: Int }
+
+spec fn label_of(photo: Enclosure) -> Label {
+  Label { name: photo.name.bytes, digest: photo.digest.bytes, size: photo.file_size }
+}
+
+spec fn labels_in(entry: Entry) -> [Label] {
+  entry.photos.map(photo => Label {
+    name: "change-{entry.change.number}-{photo.name}".bytes,
+    digest: photo.digest.bytes,
+    size: photo.size,
+  })
+}
+
+// Returns the report, with no messages yet.
+fn outline(draft: Draft) -> Report {
+  Report {
     token: draft.token,
     date: draft.date,
     lender: draft.lender.name,
@@ -40,12 +96,6 @@ pub fn plan(draft: Draft, sender: Mailbox, limit: Size?) -> Report {
     changes: draft.entries.map(entry => entry.change.number),
     messages: [],
   }
-
-  photos = enclose_all(draft.entries, sender, is_text_quoted(report, sender))
-  batches = split.divide(photos, text_size(report, sender, photos.size), limit)
-  report.messages = batches.map(batch => Message { photos: batch })
-  proof flat_map_same(report.messages, message => message.photos, batches, batch => batch)
-  report
 }
 
 // Returns the whole of message `number`, as the server gets it.
@@ -102,6 +152,25 @@ table media_type(extension: Str) -> Str {
 // A Date header has the same size on every day, so estimates hold whenever the message is sent.
 const measuring_time = Moment.epoch()
 
+// A message's estimated size is `text_size`, plus the `encoded_size` of each photo that it holds.
+data Estimate { text_size: Size, photos: List<Enclosure> }
+
+fn estimate(draft: Draft, sender: Mailbox) -> Estimate {
+  // It counts all of each photo's base64.
+  claim if succeeds {
+    every photo in result.photos { counts_base64(photo) }
+  }
+
+  report = outline(draft)
+  photos = enclose_all(draft.entries, sender, is_text_quoted(report, sender))
+  Estimate { text_size: text_size(report, sender, photos.size), photos }
+}
+
+// Base64 takes four bytes for every three or part of three, and a CR LF for every 57 or part of 57.
+spec fn counts_base64(photo: Enclosure) -> Bool {
+  photo.encoded_size >= 4 * ((photo.file_size + 2) / 3) + 2 * ((photo.file_size + 56) / 57)
+}
+
 // Returns the size of one of this report's messages, apart from what its photos add. The total
 // isn't known yet, so this allows for the most that there could be, which is one for each photo.
 fn text_size(report: Report, sender: Mailbox, photo_count: Size) -> Size {
@@ -125,19 +194,18 @@ fn size_without_photos(mail: Mail) -> Size {
 
 fn enclose_all(entries: [Entry], sender: Mailbox, is_quoted: Bool) -> List<Enclosure> {
   claim if succeeds {
-    result.map(photo => photo.digest)
-      == entries.flat_map(entry => entry.photos).map(photo => photo.digest)
+    result.map(photo => label_of(photo)) == entries.flat_map(entry => labels_in(entry))
+      and every photo in result { counts_base64(photo) }
   }
 
   var enclosures = List<Enclosure>()
   for at, entry in entries {
-    invariant enclosures.map(photo => photo.digest)
-      == entries[..at].flat_map(done => done.photos).map(photo => photo.digest)
+    invariant enclosures.map(photo => label_of(photo))
+      == entries[..at].flat_map(done => labels_in(done))
 
     for index, photo in entry.photos {
-      invariant enclosures.map(held => held.digest)
-        == entries[..at].flat_map(done => done.photos).map(held => held.digest)
-          + entry.photos[..index].map(held => held.digest)
+      invariant enclosures.map(held => label_of(held))
+        == entries[..at].flat_map(done => labels_in(done)) + labels_in(entry)[..index]
 
       enclosures.push(enclose(wording.attachment_name(entry, photo), photo, sender, is_quoted))
     }

@@ -83,6 +83,6 @@ spec fn message_size(photos: [Enclosure], text_size: Int) -> Int {
   text_size + photos.sum(photo => photo.encoded_size)
 }
 
-spec fn each_fits_alone(photos: [Enclosure], text_size: Int, limit: Int) -> Bool {
+pub spec fn each_fits_alone(photos: [Enclosure], text_size: Int, limit: Int) -> Bool {
   text_size <= limit and every photo in photos { text_size + photo.encoded_size <= limit }
 }
