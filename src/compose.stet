@@ -1,7 +1,7 @@
 // Plans a report for a server's size limit, and writes its messages.
 import codec
 import sha256
-import smtp { Attachment, Mail, Mailbox }
+import smtp { Attachment, Mail, MailWriter, Mailbox }
 import time
 import ./fields
 import ./outbox { Message, Report }
@@ -108,6 +108,41 @@ pub fn write<E>(
 ) -> Text {
   require 1 <= number <= report.messages.size
 
+  spec planned = report.messages[number - 1].photos
+  spec total = report.messages.size
+
+  // It has its own id, its number and the total, a list of its own photos, and the report's text.
+  claim Mail.open_writer.calls.size <= 1
+  claim before Mail.open_writer(mail, _, id, _) {
+    id == message_id(report.token, number)
+      and mail.message_id is none
+      and mail.attachments.is_empty()
+      and mail.subject == "{report.subject}, message {number} of {total}"
+      and mail.text.bytes
+        == "This is message {number} of {total}. Photos in this message:\n".bytes
+          + wording.listing_of(planned)
+          + "\n{report.text}".bytes
+  }
+
+  // It attaches each of its planned photos, in order, and no other.
+  claim before MailWriter.start_attachment(_, file, _) {
+    planned.get(MailWriter.start_attachment.calls.size) is some(photo) and file.name == photo.name
+  }
+
+  claim if succeeds { MailWriter.start_attachment.calls.size == planned.size }
+  claim never uses MailWriter.add_attachment_data except [MailWriter.start_attachment]
+
+  // The result is what the library wrote, from those headers to the end of the last photo.
+  claim if succeeds {
+    any Mail.open_writer(mail, _, id, _) returned _ {
+      mail.opening_text(now, id).is_prefix_of(result.bytes)
+    }
+  }
+
+  claim if succeeds {
+    any MailWriter.end_mime_parts(_, whole) returned _ { result == whole }
+  }
+
   photos = report.messages[number - 1].photos
   mail = mail_for(report, sender, number, report.messages.size, wording.photo_listing(photos))
   var out = ""
@@ -131,7 +166,23 @@ fn mail_for(report: Report, sender: Mailbox, number: Size, total: Size, listing:
 
 // The id is part of every boundary in a message, so all ids have the same size.
 fn message_id(token: Str, number: Size) -> Text {
+  claim result == codec.hex_of(sha256.sha256_of(id_source(token, number))[..16])
+
   codec.hex(sha256.sha256("{token} {number}")[..16])
+}
+
+spec fn id_source(token: [u8], number: Int) -> [u8] { token + " " + signed_decimal(number) }
+
+// Two messages have the same id only if they're the same message of reports with the same token, or
+// if two different texts have hashes that begin with the same 128 bits.
+pub proof fn ids_have_distinct_sources(
+  token: Text,
+  number: Size,
+  other_token: Text,
+  other_number: Size,
+) {
+  require id_source(token, number) == id_source(other_token, other_number)
+  claim token == other_token and number == other_number
 }
 
 fn attachment(name: Str, take bytes: List<u8>) -> Attachment {

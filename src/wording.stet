@@ -61,8 +61,17 @@ pub fn message_text(report_text: Str, number: Size, total: Size, listing: Str) -
 }
 
 pub fn photo_listing(photos: [Enclosure]) -> Text {
+  claim result.bytes == listing_of(photos)
+
   if photos.is_empty() { return "  none\n" }
   photos.map(photo => listing_line(photo.name, photo.file_size)).join("")
+}
+
+pub spec fn listing_of(photos: [Enclosure]) -> [u8] {
+  if photos.is_empty() { return "  none\n" }
+  photos.flat_map(
+    photo => "  {photo.name} (".bytes + decimal_with_commas(photo.file_size) + " bytes)\n"
+  )
 }
 
 // The report's text has these same words. So this line never changes which encoding a message's
