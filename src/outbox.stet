@@ -104,10 +104,13 @@ pub fn Outbox.status(self, place: Place) -> Status? {
 
 // Returns the number of the report that tells of this change, or none if it's waiting for one.
 pub fn Outbox.report_of(self, change: Size) -> Size? {
-  claim (result is none)
-    == every report in @reports { report.is_withdrawn or not report.changes.has(change) }
+  claim (result is none) == @is_waiting(change)
 
   (try @reports.find_where(report => not report.is_withdrawn and report.changes.has(change))) + 1
+}
+
+pub spec fn Outbox.is_waiting(self, change: Size) -> Bool {
+  every report in @reports { report.is_withdrawn or not report.changes.has(change) }
 }
 
 pub fn Outbox.add(edit self, take report: Report) {

@@ -36,6 +36,16 @@ pub type Register {
   claim @loans.joins(@lenders, @artworks)
   claim @histories.joins(@artworks, @changes)
   claim @albums.joins(@changes, @photos)
+  // Everything hangs from a lender, so a listing that follows the links leaves nothing out.
+  claim every artwork: Id<Artwork> {
+    if @artworks.has(artwork) { @loans.owner_of(artwork) is not none }
+  }
+  claim every change: Id<Change> {
+    if @changes.has(change) { @histories.owner_of(change) is not none }
+  }
+  claim every photo: Id<Photo> {
+    if @photos.has(photo) { @albums.owner_of(photo) is not none }
+  }
 
 pub type Refusal =
   | no_lender(Text)
@@ -164,10 +174,14 @@ pub Tree is Json { is_saved = true }
 
 // Returns the changes that aren't in a report.
 pub fn ArtworkFile.waiting_entries(self) -> List<Entry> {
+  claim result == @entries.filter(entry => @artwork.outbox.is_waiting(entry.change.number))
+
   @entries.filter(entry => @artwork.outbox.report_of(entry.change.number) is none)
 }
 
 pub fn Register.tree(self) -> Tree {
+  claim @is_listed_in(result)
+
   Tree {
     lenders: @lenders.ids().map(id => LenderFile {
       lender: @lenders.at(id),
@@ -178,6 +192,15 @@ pub fn Register.tree(self) -> Tree {
 
 // Returns all that's known of one artwork, and who lent it.
 pub fn Register.loan(self, code: Str) -> (Lender, ArtworkFile) {
+  claim fails == @artworks.values.all(artwork => not is_same_name(artwork.code, code))
+  claim if succeeds {
+    artwork = @find_artwork(code)
+    is_same_name(result.1.artwork.code, code)
+      and @is_file_of(artwork, result.1)
+      and @loans.owner_of(artwork) is some(lender)
+      and @lenders.get(lender) == result.0
+  }
+
   artwork = @find_artwork(code)
   lender = @loans.owner_of(artwork) else panic("an artwork is only added along with its lender")
   (@lenders.at(lender), @artwork_file(artwork))
@@ -185,6 +208,8 @@ pub fn Register.loan(self, code: Str) -> (Lender, ArtworkFile) {
 
 // A removal reorders a group, so changes and photos are sorted as they're listed.
 fn Register.artwork_file(self, artwork: Id<Artwork>) -> ArtworkFile {
+  claim @is_file_of(artwork, result)
+
   entries = @histories.members_of(artwork).map(change => @entry(change))
   ArtworkFile {
     artwork: @artworks.at(artwork),
@@ -193,6 +218,8 @@ fn Register.artwork_file(self, artwork: Id<Artwork>) -> ArtworkFile {
 }
 
 fn Register.entry(self, change: Id<Change>) -> Entry {
+  claim @is_entry_of(change, result)
+
   photos: List<Photo> = @albums.members_of(change).map(photo => @photos.at(photo))
   Entry { change: @changes.at(change), photos: photos.sorted_by(photo => photo.name[..]) }
 }
@@ -216,5 +243,35 @@ fn Register.restore(edit self, lender: Id<Lender>, file: ArtworkFile) {
     change = @changes.add(entry.change)
     @histories.put(artwork, change)
     for photo in entry.photos { @albums.put(change, @photos.add(photo)) }
+  }
+}
+
+// True if `entry` has this change, and each of its photos once.
+spec fn Register.is_entry_of(self, change: Id<Change>, entry: Entry) -> Bool {
+  @changes.get(change) == entry.change
+    and is_permutation(entry.photos, @albums.members_of(change).map(photo => @photos.at(photo)))
+}
+
+// True if `file` has this artwork, and an entry for each of its changes and for no other.
+spec fn Register.is_file_of(self, artwork: Id<Artwork>, file: ArtworkFile) -> Bool {
+  changes = @histories.members_of(artwork)
+  @artworks.get(artwork) == file.artwork
+    and file.entries.size == changes.size
+    and (every change in changes {
+      any entry in file.entries { @is_entry_of(change, entry) }
+    })
+    and every entry in file.entries {
+      any change in changes { @is_entry_of(change, entry) }
+    }
+}
+
+// True if `tree` has each lender, and a file for each of its artworks and for no other.
+spec fn Register.is_listed_in(self, tree: Tree) -> Bool {
+  tree.lenders.size == @lenders.size() and every at, file in tree.lenders {
+    lender = @lenders.id_at(at)
+    artworks = @loans.members_of(lender)
+    file.lender == @lenders.values[at]
+      and file.artworks.size == artworks.size
+      and every index, loan in file.artworks { @is_file_of(artworks[index], loan) }
   }
 }
