@@ -180,7 +180,7 @@ pub fn ArtworkFile.waiting_entries(self) -> List<Entry> {
 }
 
 pub fn Register.tree(self) -> Tree {
-  claim @is_listed_in(result)
+  claim @lists_lenders(result.lenders)
 
   Tree {
     lenders: @lenders.ids().map(id => LenderFile {
@@ -225,31 +225,140 @@ fn Register.entry(self, change: Id<Change>) -> Entry {
 }
 
 pub fn Register.from_tree(take tree: Tree) -> Register {
+  claim result.lists_lenders((old tree).lenders)
+
   var register = Register {}
-  for file in take tree.lenders {
-    lender = register.lenders.add(file.lender)
-    for loan in file.artworks { register.restore(lender, loan) }
+  for at, file in take tree.lenders {
+    invariant register.lists_lenders((old tree).lenders[..at])
+
+    register.restore_lender(file)
   }
 
   register
 }
 
-fn Register.restore(edit self, lender: Id<Lender>, file: ArtworkFile) {
+fn Register.restore_lender(edit self, file: LenderFile) {
+  claim every files: List<LenderFile> {
+    if (old self).lists_lenders(files) { @lists_lenders(files + [file]) }
+  }
+
+  lender = @lenders.add(file.lender)
+  spec start = self
+  prove @loans.members_of(lender).size == 0
+  for at, loan in file.artworks {
+    invariant identical(@lenders, start.lenders)
+    invariant @lists_loans(lender, file.artworks[..at])
+    invariant every other: Id<Lender> {
+      every files: List<ArtworkFile> {
+        if other != lender and (old self).lists_loans(other, files) { @lists_loans(other, files) }
+      }
+    }
+
+    @restore_artwork(lender, loan)
+  }
+}
+
+fn Register.restore_artwork(edit self, lender: Id<Lender>, file: ArtworkFile) {
   require @lenders.has(lender)
+  claim identical(@lenders, old @lenders)
+  claim every other: Id<Lender> {
+    every files: List<ArtworkFile> {
+      if (old self).lists_loans(other, files) {
+        @lists_loans(other, if other == lender { files + [file] } else { files })
+      }
+    }
+  }
 
   artwork = @artworks.add(file.artwork)
   @loans.put(lender, artwork)
-  for entry in file.entries {
-    change = @changes.add(entry.change)
-    @histories.put(artwork, change)
-    for photo in entry.photos { @albums.put(change, @photos.add(photo)) }
+  prove @loans.members_of(lender) == (old self).loans.members_of(lender) + [artwork]
+  prove every other: Id<Lender> {
+    other == lender or @loans.members_of(other) == (old self).loans.members_of(other)
   }
+
+  spec start = self
+  prove @histories.members_of(artwork).size == 0
+  for at, entry in file.entries {
+    invariant identical(@lenders, start.lenders)
+      and identical(@loans, start.loans)
+      and identical(@artworks, start.artworks)
+    invariant @histories.members_of(artwork).size == at
+    invariant every done in 0..at {
+      @is_entry_of(@histories.members_of(artwork)[done], file.entries[done])
+    }
+
+    invariant every other: Id<Artwork> {
+      other == artwork or @histories.members_of(other) == (old self).histories.members_of(other)
+    }
+
+    invariant @keeps_entries_of(old self)
+
+    _ = @restore_entry(artwork, entry)
+  }
+
+  prove @is_file_of(artwork, file)
+  prove every other: Id<Artwork> {
+    every kept: ArtworkFile {
+      if (old self).is_file_of(other, kept) { @is_file_of(other, kept) }
+    }
+  }
+}
+
+fn Register.restore_entry(edit self, artwork: Id<Artwork>, entry: Entry) -> Id<Change> {
+  require @artworks.has(artwork)
+  claim identical(@lenders, old @lenders)
+    and identical(@loans, old @loans)
+    and identical(@artworks, old @artworks)
+  claim @is_entry_of(result, entry) and @keeps_entries_of(old self)
+  claim @histories.members_of(artwork) == (old self).histories.members_of(artwork) + [result]
+  claim every other: Id<Artwork> {
+    other == artwork or @histories.members_of(other) == (old self).histories.members_of(other)
+  }
+
+  change = @changes.add(entry.change)
+  @histories.put(artwork, change)
+  prove @albums.members_of(change).size == 0
+  for at, photo in entry.photos {
+    invariant @albums.members_of(change).size == at
+    invariant every done in 0..at {
+      @photos.get(@albums.members_of(change)[done]) == entry.photos[done]
+    }
+
+    invariant every other: Id<Change> {
+      other == change or @albums.members_of(other) == (old self).albums.members_of(other)
+    }
+
+    invariant every kept: Id<Photo> {
+      if (old self).photos.has(kept) { @photos.get(kept) == (old self).photos.get(kept) }
+    }
+
+    @albums.put(change, @photos.add(photo))
+  }
+
+  prove @photos_of(change) == entry.photos
+  prove every other: Id<Change> {
+    if other != change { @photos_of(other) == (old self).photos_of(other) }
+  }
+
+  change
+}
+
+spec fn Register.keeps_entries_of(self, earlier: Register) -> Bool {
+  every change: Id<Change> {
+    if earlier.changes.has(change) {
+      @changes.get(change) == earlier.changes.get(change)
+        and @photos_of(change) == earlier.photos_of(change)
+    }
+  }
+}
+
+spec fn Register.photos_of(self, change: Id<Change>) -> [Photo] {
+  @albums.members_of(change).map(photo => @photos.at(photo))
 }
 
 // True if `entry` has this change, and each of its photos once.
 spec fn Register.is_entry_of(self, change: Id<Change>, entry: Entry) -> Bool {
-  @changes.get(change) == entry.change
-    and is_permutation(entry.photos, @albums.members_of(change).map(photo => @photos.at(photo)))
+  @changes.get(change) == entry.change and is_permutation(entry.photos, @photos_of(change))
 }
 
 // True if `file` has this artwork, and an entry for each of its changes and for no other.
@@ -265,13 +374,15 @@ spec fn Register.is_file_of(self, artwork: Id<Artwork>, file: ArtworkFile) -> Bo
     }
 }
 
-// True if `tree` has each lender, and a file for each of its artworks and for no other.
-spec fn Register.is_listed_in(self, tree: Tree) -> Bool {
-  tree.lenders.size == @lenders.size() and every at, file in tree.lenders {
-    lender = @lenders.id_at(at)
-    artworks = @loans.members_of(lender)
-    file.lender == @lenders.values[at]
-      and file.artworks.size == artworks.size
-      and every index, loan in file.artworks { @is_file_of(artworks[index], loan) }
+// True if `files` has a file for each of this lender's artworks, and for no other.
+spec fn Register.lists_loans(self, lender: Id<Lender>, files: [ArtworkFile]) -> Bool {
+  artworks = @loans.members_of(lender)
+  files.size == artworks.size and every at, file in files { @is_file_of(artworks[at], file) }
+}
+
+// True if `files` has all that's in the register, and nothing else.
+spec fn Register.lists_lenders(self, files: [LenderFile]) -> Bool {
+  files.size == @lenders.size() and every at, file in files {
+    file.lender == @lenders.values[at] and @lists_loans(@lenders.id_at(at), file.artworks)
   }
 }
