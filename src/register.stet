@@ -46,6 +46,20 @@ pub type Register {
   claim every photo: Id<Photo> {
     if @photos.has(photo) { @albums.owner_of(photo) is not none }
   }
+  // A change that's in a report stays as the lender was told of it, photos and all.
+  claim every pub method {
+    every change: Id<Change> {
+      if (old self).is_reported(change) { @keeps_change(change, old self) }
+    }
+  }
+  // Only sending, settling and withdrawing alter the record of what a lender has had.
+  claim every pub method except [update_outbox] {
+    every id: Id<Artwork> {
+      if (old self).artworks.has(id) {
+        @artworks.has(id) and @artworks.at(id).outbox == (old self).artworks.at(id).outbox
+      }
+    }
+  }
 
 pub type Refusal =
   | no_lender(Text)
@@ -91,6 +105,17 @@ pub fn Register.add_artwork(edit self, lender_name: Str, take artwork: Artwork) 
 
 // Returns the new change's number.
 pub fn Register.record(edit self, code: Str, take finding: Finding) -> Size {
+  // The artwork has this change, with its next number, and no other change is altered.
+  claim if succeeds {
+    artwork = (old self).find_artwork(code)
+    result == (old self).artworks.at(artwork).changes_recorded + 1
+      and @artworks.at(artwork).changes_recorded == result
+      and @histories.members_of(artwork).last() is some(change)
+      and @changes.at(change) == Change { number: result, finding: old finding }
+  }
+
+  claim every change: Id<Change> { @keeps_change(change, old self) }
+
   artwork = @find_artwork(code)
   number = @artworks.at(artwork).changes_recorded + 1
   @artworks.at(artwork).changes_recorded = number
@@ -99,8 +124,21 @@ pub fn Register.record(edit self, code: Str, take finding: Finding) -> Size {
 }
 
 pub fn Register.discard(edit self, code: Str, number: Size) {
+  claim if succeeds {
+    @alters_only((old self).find_waiting_change(code, number), old self)
+  }
+
   change = @find_waiting_change(code, number)
   while @albums.members_of(change).last() is some(photo) {
+    invariant every other: Id<Photo> {
+      if (old self).albums.owner_of(other) == change {
+        @albums.owner_of(other) == change or @albums.owner_of(other) is none
+      } else {
+        @albums.owner_of(other) == (old self).albums.owner_of(other)
+          and @photos.get(other) == (old self).photos.get(other)
+      }
+    }
+
     _ = @albums.remove_member(photo)
     _ = @photos.remove(photo)
   }
@@ -115,18 +153,49 @@ pub fn Register.note(self, code: Str, number: Size) -> Text {
 
 // `was` is the note that the new one was made from.
 pub fn Register.replace_note(edit self, code: Str, number: Size, was: Str, note: Str) {
+  claim if succeeds {
+    @alters_only((old self).find_waiting_change(code, number), old self)
+  }
+
   edit change = @changes.at(@find_waiting_change(code, number))
   if change.note != was { fail Refusal.note_changed }
   change.note = note
 }
 
 pub fn Register.attach(edit self, code: Str, number: Size, take photo: Photo) {
+  claim if succeeds {
+    change = (old self).find_waiting_change(code, number)
+    @photos_of(change) == (old self).photos_of(change) + [old photo]
+      and @alters_only(change, old self)
+  }
+
   change = @find_waiting_change(code, number)
   if @photo_named(change, photo.name) is not none { fail Refusal.photo_exists(photo.name) }
-  @albums.put(change, @photos.add(photo))
+  added = @photos.add(photo)
+  @albums.put(change, added)
+  prove @albums.members_of(change) == (old self).albums.members_of(change) + [added]
+  prove every kept in (old self).albums.members_of(change) {
+    @photos.get(kept) == (old self).photos.get(kept)
+  }
 }
 
 pub fn Register.detach(edit self, code: Str, number: Size, name: Str) {
+  // Just one photo goes, and it has this name.
+  claim if succeeds {
+    change = (old self).find_waiting_change(code, number)
+    (old self).photo_named(change, name) is some(gone)
+      and is_same_name((old self).photos.at(gone).name, name)
+      and @alters_only(change, old self)
+      and every photo: Id<Photo> {
+        if photo == gone {
+          not @photos.has(photo)
+        } else {
+          @photos.get(photo) == (old self).photos.get(photo)
+            and @albums.owner_of(photo) == (old self).albums.owner_of(photo)
+        }
+      }
+  }
+
   photo = @photo_named(@find_waiting_change(code, number), name) else fail Refusal.no_photo(name)
   _ = @albums.remove_member(photo)
   _ = @photos.remove(photo)
@@ -154,6 +223,12 @@ fn Register.find_artwork(self, code: Str) -> Id<Artwork> {
 
 // A change that's in a report stays as the lender was told of it.
 fn Register.find_waiting_change(self, code: Str, number: Size) -> Id<Change> {
+  claim if succeeds {
+    @histories.owner_of(result) == @find_artwork(code)
+      and @changes.at(result).number == number
+      and not @is_reported(result)
+  }
+
   artwork = @find_artwork(code)
   if @artworks.at(artwork).outbox.report_of(number) is some(report) {
     fail Refusal.already_reported(report)
@@ -161,6 +236,30 @@ fn Register.find_waiting_change(self, code: Str, number: Size) -> Id<Change> {
 
   @histories.members_of(artwork).first_where(change => @changes.at(change).number == number)
     else fail Refusal.no_change(number)
+}
+
+spec fn Register.is_reported(self, change: Id<Change>) -> Bool {
+  @histories.owner_of(change) is some(artwork)
+    and not @artworks.at(artwork).outbox.is_waiting(@changes.at(change).number)
+}
+
+// True if this change is as it was in `earlier`, with the same artwork and the same photos, or if
+// it wasn't there.
+spec fn Register.keeps_change(self, change: Id<Change>, earlier: Register) -> Bool {
+  if earlier.changes.has(change) {
+    @changes.get(change) == earlier.changes.get(change)
+      and @histories.owner_of(change) == earlier.histories.owner_of(change)
+      and every photo: Id<Photo> {
+        (@albums.owner_of(photo) == change) == (earlier.albums.owner_of(photo) == change)
+          and if @albums.owner_of(photo) == change {
+            @photos.get(photo) == earlier.photos.get(photo)
+          }
+      }
+  }
+}
+
+spec fn Register.alters_only(self, change: Id<Change>, earlier: Register) -> Bool {
+  every other: Id<Change> { other == change or @keeps_change(other, earlier) }
 }
 
 // The register as a tree, which is how it's saved and shown. No link in a tree can dangle, whatever
