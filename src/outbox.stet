@@ -44,8 +44,32 @@ pub type Outbox { pub readonly reports: List<Report> = [] }
       if (old self).status(place) is some(:received) { @status(place) is some(:received) }
     }
   }
+  // A report's text, address and split never change. Only the latest one can be forgotten.
+  claim every method {
+    @reports.size >= old @reports.size - 1
+      and every at in 0..min(@reports.size, old @reports.size) {
+        @reports[at].has_plan_of((old @reports)[at])
+      }
+  }
 
 pub Outbox is Json
+
+// True if the two differ in nothing but their messages' statuses, and in being withdrawn.
+pub spec fn Report.has_plan_of(self, other: Report) -> Bool {
+  identical(self, Report { ..other, messages: @messages, is_withdrawn: @is_withdrawn })
+    and @messages.size == other.messages.size
+    and every at, message in @messages { identical(message.photos, other.messages[at].photos) }
+}
+
+// True if nothing has changed since `earlier`, apart from the status of the message at `place`.
+pub spec fn Outbox.differs_only_at(self, place: Place, earlier: Outbox) -> Bool {
+  @reports.size == earlier.reports.size
+    and (every at, report in @reports {
+      report.has_plan_of(earlier.reports[at])
+        and report.is_withdrawn == earlier.reports[at].is_withdrawn
+    })
+    and every other: Place { other == place or @status(other) == earlier.status(other) }
+}
 
 fn repeats(later: Report, earlier: Report) -> Bool {
   not earlier.is_withdrawn and later.changes.any(change => earlier.changes.has(change))
@@ -71,9 +95,9 @@ pub fn Outbox.new() -> Outbox { Outbox {} }
 pub type Progress = unfinished | received | withdrawn
 
 pub fn Report.progress(self) -> Progress {
-  claim if result is :received {
-    every message in @messages { message.status is :received }
-  }
+  claim (result is :withdrawn) == @is_withdrawn
+  claim (result is :received)
+    == (not @is_withdrawn and every message in @messages { message.status is :received })
 
   if @is_withdrawn { return :withdrawn }
   if @messages.all(message => message.status is :received) { :received } else { :unfinished }
@@ -81,6 +105,14 @@ pub fn Report.progress(self) -> Progress {
 
 // Returns the numbers of the messages that have this status.
 pub fn Report.numbers_with(self, status: Status) -> List<Size> {
+  claim every number in result {
+    1 <= number <= @messages.size and @messages[number - 1].status == status
+  }
+
+  claim every at, message in @messages {
+    if message.status == status { result.has(at + 1) }
+  }
+
   var numbers = List<Size>()
   for index, message in @messages {
     if message.status == status { numbers.push(index + 1) }
@@ -90,6 +122,13 @@ pub fn Report.numbers_with(self, status: Status) -> List<Size> {
 }
 
 pub fn Outbox.first_unconfirmed(self) -> Place? {
+  claim if result is some(place) { @status(place) is some(:unconfirmed) }
+  claim if result is none {
+    every report in @reports {
+      every message in report.messages { message.status is not :unconfirmed }
+    }
+  }
+
   for index, report in @reports {
     message = report.numbers_with(:unconfirmed).first() else continue
     return Place { report: index + 1, message }
@@ -115,6 +154,7 @@ pub spec fn Outbox.is_waiting(self, change: Size) -> Bool {
 
 pub fn Outbox.add(edit self, take report: Report) {
   require @reports.all(earlier => not repeats(report, earlier))
+  claim @reports == old @reports + [old report]
 
   @reports.push(report)
 }
@@ -122,7 +162,7 @@ pub fn Outbox.add(edit self, take report: Report) {
 // Records that the server is about to get the end of this message.
 pub fn Outbox.begin(edit self, place: Place) {
   require @status(place) is some(:unsent)
-  claim @status(place) is some(:unconfirmed)
+  claim @status(place) is some(:unconfirmed) and @differs_only_at(place, old self)
 
   @reports[place.report - 1].messages[place.message - 1].status = :unconfirmed
 }
@@ -133,6 +173,17 @@ pub fn Outbox.settle(edit self, place: Place, has_arrived: Bool) {
   claim if succeeds { (@status(place) is some(:received)) == has_arrived }
   claim every other: Place {
     if other != place and @status(other) is some(now) { (old self).status(other) == now }
+  }
+
+  // A report is only forgotten if the lender certainly has none of it.
+  claim if @reports.size == old @reports.size {
+    @differs_only_at(place, old self)
+  } else {
+    not has_arrived and every other: Place {
+      other == place
+        or @status(other) == (old self).status(other)
+        or (old self).status(other) is some(:unsent)
+    }
   }
 
   if @status(place) is not some(:unconfirmed) { fail Refusal.not_unconfirmed(place) }
@@ -148,9 +199,20 @@ pub fn Outbox.settle(edit self, place: Place, has_arrived: Bool) {
 // Gives up on a report that can't be finished, so that its changes wait for a new one.
 pub fn Outbox.withdraw(edit self, number: Size) {
   // The lender certainly lacks part of it, so the new report isn't a second copy.
-  claim if succeeds {
-    (old @reports)[number - 1].messages.any(message => message.status is :unsent)
-  }
+  claim succeeds
+    == ((old @reports).get(number - 1) is some(report)
+      and not report.is_withdrawn
+      and report.messages.any(message => message.status is :unsent)
+      and not report.messages.any(message => message.status is :unconfirmed))
+  claim @reports
+    == if fails {
+      old @reports
+    } else {
+      (old @reports).with_item_at(number - 1, Report {
+        ..(old @reports)[number - 1],
+        is_withdrawn: true,
+      })
+    }
 
   edit report = @reports.get(number - 1) else fail Refusal.not_unfinished(number)
   if report.progress() is not :unfinished { fail Refusal.not_unfinished(number) }
