@@ -8,6 +8,7 @@ import uuid
 import ./compose { Draft }
 import ./mailer { Server, Transfer }
 import ./outbox { Outbox, Place, Report }
+import ./register { Register }
 import ./split
 import ./store { Locked }
 import ./wording
@@ -15,6 +16,30 @@ import ./wording
 // Finishes any report that's partly sent, and then sends a new one if changes are waiting. It only
 // succeeds if the lender then has everything.
 pub fn send(folder: Path, code: Str, server: Server, today: time.Date) {
+  // A new report has every change that's waiting and no other, and goes to the artwork's lender.
+  claim before compose.plan(draft, _, _) {
+    last Register.loan(_, asked) returned (lender, file)
+      and asked == code
+      and draft.lender == lender
+      and draft.entries
+        == file.entries.filter(entry => file.artwork.outbox.is_waiting(entry.change.number))
+  }
+
+  // It has a token of its own, made from fresh random bytes.
+  claim compose.plan.calls.size <= 1
+  claim before compose.plan(draft, _, _) {
+    last Random.bytes(16) returned random and draft.token == "{uuid.v4(random)}"
+  }
+
+  // Reports are planned for the limit that the server last gave, and no message is over it.
+  claim before compose.plan(_, _, limit) {
+    last Server.size_limit returned given and limit == given
+  }
+
+  claim before Server.start(_, _, message) {
+    last Server.size_limit returned limit and if limit is some(most) { message.size <= most }
+  }
+
   // The lock is held throughout, so that a second run can't send the same messages.
   var locked = store.lock(folder)
   (lender, file) = locked.register.loan(code)
@@ -79,6 +104,28 @@ fn send_report(
   server: Server,
   limit: Size?,
 ) {
+  spec planned = (old outbox).reports[number - 1]
+
+  // What's sent as a message of this report is what was written for it, and goes to its address.
+  claim before send_message(_, _, _, place, text, _, _) {
+    last compose.write(report, message, _, _, _) returned written
+      and report == planned
+      and place == Place { report: number, message }
+      and text == written
+  }
+
+  claim before Server.start(_, to, message) {
+    to == planned.email and last compose.write returned written and message == written
+  }
+
+  // Each attachment holds the copy of a planned photo, and has that photo's name.
+  claim before smtp.MailWriter.start_attachment(_, file, _) {
+    last Locked.read_photo(_, photo) returned contents
+      and file.name == photo.name
+      and file.bytes == contents
+      and planned.messages.any(message => message.photos.has(photo))
+  }
+
   report = outbox.reports[number - 1]
   unsent = report.numbers_with(:unsent)
 
