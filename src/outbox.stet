@@ -61,14 +61,26 @@ pub spec fn Report.has_plan_of(self, other: Report) -> Bool {
     and every at, message in @messages { identical(message.photos, other.messages[at].photos) }
 }
 
+// True if the two differ in nothing but their messages' statuses.
+pub spec fn Outbox.has_reports_of(self, other: Outbox) -> Bool {
+  @reports.size == other.reports.size and every at, report in @reports {
+    report.has_plan_of(other.reports[at]) and report.is_withdrawn == other.reports[at].is_withdrawn
+  }
+}
+
 // True if nothing has changed since `earlier`, apart from the status of the message at `place`.
 pub spec fn Outbox.differs_only_at(self, place: Place, earlier: Outbox) -> Bool {
-  @reports.size == earlier.reports.size
-    and (every at, report in @reports {
-      report.has_plan_of(earlier.reports[at])
-        and report.is_withdrawn == earlier.reports[at].is_withdrawn
-    })
+  @has_reports_of(earlier)
     and every other: Place { other == place or @status(other) == earlier.status(other) }
+}
+
+// True if only statuses have changed since `earlier`, and none has gone back to being unsent.
+pub spec fn Outbox.follows(self, earlier: Outbox) -> Bool {
+  @has_reports_of(earlier) and every at, report in @reports {
+    every index, message in report.messages {
+      if message.status is :unsent { earlier.reports[at].messages[index].status is :unsent }
+    }
+  }
 }
 
 fn repeats(later: Report, earlier: Report) -> Bool {
@@ -101,6 +113,10 @@ pub fn Report.progress(self) -> Progress {
 
   if @is_withdrawn { return :withdrawn }
   if @messages.all(message => message.status is :received) { :received } else { :unfinished }
+}
+
+pub spec fn Report.has_none_unsent(self) -> Bool {
+  every message in @messages { message.status is not :unsent }
 }
 
 // Returns the numbers of the messages that have this status.
@@ -152,8 +168,18 @@ pub spec fn Outbox.is_waiting(self, change: Size) -> Bool {
   every report in @reports { report.is_withdrawn or not report.changes.has(change) }
 }
 
+// True if the lender has had the whole of a report that tells of this change.
+pub spec fn Outbox.has_delivered(self, change: Size) -> Bool {
+  any report in @reports {
+    not report.is_withdrawn
+      and report.changes.has(change)
+      and every message in report.messages { message.status is :received }
+  }
+}
+
 pub fn Outbox.add(edit self, take report: Report) {
   require @reports.all(earlier => not repeats(report, earlier))
+  proved require every change in report.changes { @is_waiting(change) }
   claim @reports == old @reports + [old report]
 
   @reports.push(report)

@@ -40,18 +40,35 @@ pub fn send(folder: Path, code: Str, server: Server, today: time.Date) {
     last Server.size_limit returned limit and if limit is some(most) { message.size <= most }
   }
 
+  // It only succeeds if each of the artwork's changes is in a report that has all been received.
+  claim if succeeds {
+    any Register.loan returned (_, file) {
+      any outbox: Outbox {
+        is_saved(outbox, file.artwork.outbox)
+          and every entry in file.entries { outbox.has_delivered(entry.change.number) }
+      }
+    }
+  }
+
   // The lock is held throughout, so that a second run can't send the same messages.
   var locked = store.lock(folder)
   (lender, file) = locked.register.loan(code)
   var outbox = copy file.artwork.outbox
 
   for index, report in file.artwork.outbox.reports {
+    invariant is_saved(outbox, file.artwork.outbox)
+    invariant outbox.follows(file.artwork.outbox)
+    invariant every at in 0..index {
+      outbox.reports[at].is_withdrawn or outbox.reports[at].has_none_unsent()
+    }
+
     if report.is_withdrawn or report.numbers_with(:unsent).is_empty() { continue }
     limit = server.size_limit(report.email)
     send_report(edit locked, code, edit outbox, index + 1, server, limit)
   }
 
   entries = file.waiting_entries()
+  spec waiting = entries
   if not entries.is_empty() {
     draft = Draft {
       lender,
@@ -68,11 +85,27 @@ pub fn send(folder: Path, code: Str, server: Server, today: time.Date) {
     // The report is first saved along with the status of its first message. So if the server
     // refuses it before that, it leaves no trace.
     outbox.add(plan(draft, server, limit))
+    prove outbox.reports[draft.number - 1].messages[0].status is :unsent
     send_report(edit locked, code, edit outbox, draft.number, server, limit)
   }
 
+  prove every report in outbox.reports { report.is_withdrawn or report.has_none_unsent() }
+  prove every entry in file.entries {
+    if file.artwork.outbox.is_waiting(entry.change.number) { waiting.has(entry) }
+  }
+
+  prove every entry in waiting { not outbox.is_waiting(entry.change.number) }
+  prove every entry in file.entries { not outbox.is_waiting(entry.change.number) }
   if outbox.first_unconfirmed() is some(place) { fail unconfirmed(code, place) }
+  prove every entry in file.entries { outbox.has_delivered(entry.change.number) }
+  prove is_saved(outbox, file.artwork.outbox)
   Console.print("{lender.name} has had every change to {file.artwork.code}.")
+}
+
+// True if `outbox` is the one that was saved last, or else the one that was there at the start.
+spec fn is_saved(outbox: Outbox, at_start: Outbox) -> Bool {
+  (last Locked.save_outbox(_, _, saved) returned _ and identical(saved, outbox))
+    or (not Locked.save_outbox called and identical(outbox, at_start))
 }
 
 fn plan(draft: Draft, server: Server, limit: Size?) -> Report {
@@ -126,6 +159,14 @@ fn send_report(
       and planned.messages.any(message => message.photos.has(photo))
   }
 
+  // If it succeeds, none of the report is left unsent, and the disk says so.
+  claim if succeeds {
+    outbox.follows(old outbox) and outbox.reports[number - 1].has_none_unsent()
+  }
+
+  claim if succeeds { is_saved(outbox, old outbox) }
+  claim if succeeds and not planned.has_none_unsent() { Locked.save_outbox called }
+
   report = outbox.reports[number - 1]
   unsent = report.numbers_with(:unsent)
 
@@ -134,7 +175,13 @@ fn send_report(
     for photo in report.messages[message - 1].photos { _ = locked.read_photo(photo) }
   }
 
-  for message in unsent {
+  for done, message in unsent {
+    invariant is_saved(outbox, old outbox) and outbox.follows(old outbox)
+    invariant done == 0 or Locked.save_outbox called
+    invariant every sent in unsent[..done] {
+      outbox.reports[number - 1].messages[sent - 1].status is not :unsent
+    }
+
     text =
       compose.write(report, message, server.sender, Clock.now(), photo => locked.read_photo(photo))
     send_message(
@@ -181,7 +228,12 @@ fn send_message(
       and if has_arrived { outcome is :accepted } else { outcome is :refused(_) }
   }
 
-  claim if succeeds { outbox.status(place) is some(:received) }
+  claim if succeeds {
+    outbox.status(place) is some(:received)
+      and outbox.follows(old outbox)
+      and last Locked.save_outbox(_, _, saved) returned _
+      and identical(saved, outbox)
+  }
 
   if limit is some(most) and text.size > most {
     fail over_limit(
