@@ -14,7 +14,9 @@ import ./register { Artwork, Finding, Lender, Register }
 import ./sending
 import ./store
 
-// The claims on `send_message` cover every message, since nothing else can send one.
+// The claims in sending.stet cover every message, since there's no other way to send one.
+claim never uses sending.send_report except [sending.send]
+claim never uses sending.send_message except [sending.send_report]
 claim never uses Server.start except [sending.send_message]
 claim never uses mailer.Transfer.finish except [sending.send_message]
 

@@ -205,6 +205,11 @@ pub fn Register.update_outbox<E>(edit self, code: Str, change: fn(edit Outbox) f
   change(edit @artworks.at(@find_artwork(code)).outbox)
 }
 
+pub spec fn Register.has_outbox(self, code: Str, outbox: Outbox) -> Bool {
+  @artworks.values.first_where(artwork => is_same_name(artwork.code, code)) is some(artwork)
+    and artwork.outbox == outbox
+}
+
 fn Register.lender_named(self, name: Str) -> Id<Lender>? {
   @lenders.id_at(try @lenders.values.find_where(lender => is_same_name(lender.name, name)))
 }

@@ -58,6 +58,13 @@ pub fn update<E>(folder: Path, change: fn(edit Register) fails E) {
 pub fn Locked.save_outbox(edit self, code: Str, outbox: Outbox) {
   claim if succeeds { io.save returned _ }
 
+  // What's written is the tree of a register in which this artwork has this outbox.
+  claim before io.save(_, contents, _) {
+    last Register.tree(saved) returned tree
+      and saved.has_outbox(code, outbox)
+      and contents == json.pretty(json.encode(tree)).bytes + "\n"
+  }
+
   @register.update_outbox(code, (edit saved) => saved = outbox)
   @save()
 }
@@ -68,6 +75,18 @@ fn Locked.save(self) {
 
 // Copies a photo into the data folder, so that it can be sent even if the original is moved.
 pub fn keep_photo(folder: Path, original: Path) -> Photo {
+  // The digest and the size are those of the whole original, and so is the copy.
+  claim if succeeds {
+    any io.read(from, _) returned contents {
+      from == original
+        and result.digest == digest_of(contents)
+        and result.size == contents.size
+        and any io.save(to, saved, _) returned _ {
+          to == photo_path(folder, result.digest) and saved == contents
+        }
+    }
+  }
+
   contents = io.read(original)
   if contents.is_empty() { fail error.other("{original} is empty, so it isn't a photo") }
   file_name = original.name() else panic("a file that was read has a name")
@@ -81,6 +100,8 @@ pub fn keep_photo(folder: Path, original: Path) -> Photo {
 }
 
 pub fn Locked.read_photo(self, photo: Enclosure) -> List<u8> {
+  claim if succeeds { digest_of(result) == photo.digest }
+
   path = photo_path(@folder, photo.digest)
   contents = io.read(path) catch e {
     fail error.other("the copy of {photo.name} can't be read: {e}")
@@ -95,4 +116,8 @@ pub fn Locked.read_photo(self, photo: Enclosure) -> List<u8> {
 
 fn photo_path(folder: Path, digest: Str) -> Path { "{folder}/photos/{digest}" }
 
-fn digest_of(contents: [u8]) -> Text { codec.hex(sha256.sha256(contents)) }
+fn digest_of(contents: [u8]) -> Text {
+  claim result == codec.hex_of(sha256.sha256_of(contents))
+
+  codec.hex(sha256.sha256(contents))
+}
