@@ -10,7 +10,13 @@ pub const server_settings: List<Text> = [
 ]
 
 // What the server does once it has the whole of a message.
-pub type Ending = accept | defer | accept_and_hang_up | hang_up | accept_and_stall
+pub type Ending =
+  | accept
+  | defer
+  | accept_and_hang_up
+  | hang_up
+  | accept_and_stall
+  | accept_and_say(Text)
 
 pub data Letter { to: Text, text: Text }
 
@@ -72,6 +78,7 @@ fn converse(client: net.Conn) {
           :defer => client.add("451 4.3.0 try later\r\n")
           :accept_and_hang_up | :hang_up => return
           :accept_and_stall => {}
+          :accept_and_say(reply) => client.add("{reply}\r\n")
         }
       }
       else => return client.add("221 bye\r\n")

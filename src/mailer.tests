@@ -74,3 +74,11 @@ test "a refusal is told apart from no answer" with scenarios {
     expect server.start(to, "a\r\n").finish() is :unknown(_)
   })
 }
+
+// If one of these counted as a refusal, the next `send` would repeat the message.
+test "a reply that neither accepts nor refuses a message is no answer" with scenarios {
+  with_server((server, to) => {
+    MailServer.set_endings([:accept_and_say(each("what?", "25", "220 hello", "354 go on"))])
+    expect server.start(to, "a\r\n").finish() is :unknown(_)
+  })
+}

@@ -233,7 +233,7 @@ test "a missing or wrong setting is explained" with scenarios {
 
 test "a message that got no answer waits for the lender's word" with scenarios {
   with_three_messages(() => {
-    ending = each(Ending.hang_up, :accept_and_hang_up, :accept_and_stall)
+    ending = each(Ending.hang_up, :accept_and_hang_up, :accept_and_stall, :accept_and_say("what?"))
     MailServer.set_endings([:accept, ending])
     question = "message 2 of report 1 may or may not have arrived. Ask the lender, and then run: condition settle L1 1 2 received|lost"
     expect refusal_of("send L1").ends_with(question)
