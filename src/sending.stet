@@ -84,6 +84,7 @@ pub fn send(folder: Path, code: Str, server: Server, today: time.Date) {
 
     // The report is first saved along with the status of its first message. So if the server
     // refuses it before that, it leaves no trace.
+    // allow(slow-guard): an artwork has few reports.
     outbox.add(plan(draft, server, limit))
     prove outbox.reports[draft.number - 1].messages[0].status is :unsent
     send_report(edit locked, code, edit outbox, draft.number, server, limit)

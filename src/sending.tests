@@ -299,3 +299,188 @@ test "two people can send while a third records a change" with scenarios {
       or (arrived(), with_dent) == (all_three + ["2: 1 of 1"], 1)
   })
 }
+
+// The rest of this file tries any run of commands, and judges it by the lenders' mailboxes alone.
+table Loan | code: Str | email: Str {
+  harbour  | "L1"      | "ines@nord.example"
+  vase     | "L2"      | "tom@tate.example"
+}
+
+type Name = a | b | c
+type Number = Int where 1 <= it <= 3
+
+// These limits take no photo, one, two and all of them.
+table Room | limit: Size {
+  tiny     | 2000
+  small    | 4900
+  medium   | 7200
+  no_limit | 0
+}
+
+table Trouble | ending: Ending {
+  no_trouble  | :accept
+  refused     | :defer
+  lost        | :hang_up
+  unanswered  | :accept_and_hang_up
+}
+
+type Action =
+  | record(with_photos: Bool)
+  | attach(change: Number, Name)
+  | detach(change: Number, Name)
+  | discard(change: Number)
+  | send(Room, first: Trouble, second: Trouble)
+  | settle
+  | withdraw(report: Number)
+
+type Steps = List<(Loan, Action)> where it.size <= 16
+
+// `photos` has the contents of each, by its name. `is_fresh` is true until there's been a `send`.
+data ModelChange { loan: Loan, number: Size, photos: Map<Text, Text>, is_fresh: Bool = true }
+
+data Model {
+  changes: List<ModelChange> = [],
+  recorded: Map<Text, Int> = Map(),
+  photo_count: Int = 0,
+}
+
+// Writes a photo that's unlike any other, and returns its contents.
+fn Model.take_photo(edit self, name: Str) -> Text {
+  @photo_count += 1
+  contents = contents_of("photo {@photo_count}.", 1500)
+  write_file(name, contents)
+  contents
+}
+
+// Runs a command that alters a change, and returns the change's position if it was altered.
+fn Model.alter(
+  self,
+  loan: Loan,
+  number: Size,
+  command: Str,
+  is_fair: fn(ModelChange) -> Bool,
+) -> Size? {
+  at = @changes.find_where(
+    change => change.loan == loan and change.number == number and is_fair(change)
+  )
+  if run_command(command).exit_code != 0 {
+    expect not (at is some(found) and @changes[found].is_fresh)
+    return none
+  }
+
+  expect at is not none
+  at
+}
+
+fn Model.run(edit self, loan: Loan, action: Action) {
+  code = loan.code
+  match action {
+    :record(with_photos) => {
+      names: List<Text> = if with_photos { ["a", "b", "c"] } else { [] }
+      var photos = Map<Text, Text>()
+      for name in names { photos[name] = @take_photo(name) }
+      @recorded.increment(code)
+      number = @recorded[code]
+      expect output_of("record {code} --what Dent --where Frame {names.join(" ")}")
+        .starts_with("Recorded change {number},")
+      @changes.push(ModelChange { loan, number, photos })
+    }
+    :attach(number, photo) => {
+      contents = @take_photo(photo.name)
+      command = "attach {code} {number} {photo.name}"
+      at = @alter(loan, number, command, change => not change.photos.has(photo.name)) else return
+      @changes[at].photos[photo.name] = contents
+    }
+    :detach(number, photo) => {
+      command = "detach {code} {number} {photo.name}"
+      at = @alter(loan, number, command, change => change.photos.has(photo.name)) else return
+      _ = @changes[at].photos.swap_remove(photo.name)
+    }
+    :discard(number) => {
+      at = @alter(loan, number, "discard {code} {number}", _ => true) else return
+      _ = @changes.remove(at)
+    }
+    :send(room, first, second) => {
+      MailServer.set_limit(room.limit)
+      MailServer.set_endings([first.ending, second.ending])
+      for edit change in @changes {
+        if change.loan == loan { change.is_fresh = false }
+      }
+
+      if run_command("send {code}").exit_code == 0 { @expect_delivered(loan) }
+    }
+    :settle => settle_truthfully(loan)
+    :withdraw(report) => _ = run_command("withdraw {code} {report}")
+  }
+}
+
+// Returns the messages that this lender has of each report, by the report's number.
+fn reports_of(loan: Loan) -> Map<Text, List<Letter>> {
+  letters = MailServer.inbox().filter(letter => letter.to == loan.email)
+  expect letters.all(letter => letter.text.contains("(our number {loan.code})"))
+  letters.group_by(letter => "{between(letter.text, "Condition report ", ":")}")
+}
+
+fn settle_truthfully(loan: Loan) {
+  var report = ""
+  for line in output_of("show {loan.code}").lines() {
+    if line.starts_with("Report ") { report = between(line, "Report ", ",") }
+    if not line.starts_with("  Message ") { continue }
+    place = between(line, "Message ", ",")
+    has_arrived = reports_of(loan).get(report) is some(letters)
+      and letters.any(letter => letter.text.contains("This is message {place}."))
+    if line.contains("unconfirmed:") {
+      answer = if has_arrived { "received" } else { "lost" }
+      _ = output_of("settle {loan.code} {report} {place.cut(' ').0} {answer}")
+    } else {
+      expect line.contains("received:") == has_arrived
+    }
+  }
+}
+
+// Expects the lender's complete reports to have each change and each photo once, and nothing else.
+fn Model.expect_delivered(self, loan: Loan) {
+  var numbers = List<Text>(), photos = List<(Text, Text)>()
+  for _, letters in reports_of(loan) {
+    places = letters.map(letter => "{between(letter.text, "This is message ", ".")}")
+    expect Set.of(places).size == places.size
+    if not Set.of(places)
+        .has_all(Set.of(List.filled_by(places.size, at => "{at + 1} of {places.size}"))) {
+      continue
+    }
+
+    headings = letters[0].text.lines().filter(line => line.starts_with("Change "))
+    numbers += headings.map(line => "{between(line, "Change ", ",")}")
+    photos += letters.flat_map(attachments_in)
+  }
+
+  changes = @changes.filter(change => change.loan == loan)
+  expect numbers.sorted() == changes.map(change => "{change.number}").sorted()
+  expected = changes.flat_map(
+    change => change.photos.map(
+      (name, contents) => ("change-{change.number}-{name}", copy contents)
+    )
+  )
+  expect photos.sorted() == expected.sorted()
+}
+
+test "after any commands, each lender has had each change and each photo once" (steps: Steps)
+    with scenarios {
+  with_loan(() => {
+    _ = output_of("lender Tate tom@tate.example")
+      + output_of("artwork L2 --title Vase --lender Tate")
+    var model = Model {}
+    for loan in Loan.all { model.run(loan, :record(true)) }
+    for (loan, action) in steps { model.run(loan, action) }
+
+    MailServer.set_limit(0)
+    MailServer.set_endings([])
+    for loan in Loan.all {
+      settle_truthfully(loan)
+      _ = output_of("send {loan.code}")
+      model.expect_delivered(loan)
+    }
+
+    expect Set.of(message_ids()).size == message_ids().size
+  })
+}
