@@ -140,16 +140,12 @@ fn send_report(
 ) {
   spec planned = (old outbox).reports[number - 1]
 
-  // What's sent as a message of this report is what was written for it, and goes to its address.
+  // What's sent as a message of this report is what was written for it.
   claim before send_message(_, _, _, place, text, _, _) {
     last compose.write(report, message, _, _, _) returned written
       and report == planned
       and place == Place { report: number, message }
       and text == written
-  }
-
-  claim before Server.start(_, to, message) {
-    to == planned.email and last compose.write returned written and message == written
   }
 
   // Each attachment holds the copy of a planned photo, and has that photo's name.
@@ -213,6 +209,13 @@ fn send_message(
   // The server is never given a message that's over its limit.
   claim before Server.start(_, _, message) {
     if limit is some(most) { message.size <= most }
+  }
+
+  // It's given just this text, for the address that the report has.
+  claim before Server.start(_, to, message) {
+    message == text
+      and (old outbox).reports.get(place.report - 1) is some(report)
+      and to == report.email
   }
 
   // A message is only finished if it was unsent, and once the disk says that it no longer is.
