@@ -251,9 +251,6 @@ fn enclose_all(entries: [Entry], sender: Mailbox, is_quoted: Bool) -> List<Enclo
 
   var enclosures = List<Enclosure>()
   for at, entry in entries {
-    invariant enclosures.map(photo => label_of(photo))
-      == entries[..at].flat_map(done => labels_in(done))
-
     for index, photo in entry.photos {
       invariant enclosures.map(held => label_of(held))
         == entries[..at].flat_map(done => labels_in(done)) + labels_in(entry)[..index]

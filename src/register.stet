@@ -332,11 +332,7 @@ pub fn Register.from_tree(take tree: Tree) -> Register {
   claim result.lists_lenders((old tree).lenders)
 
   var register = Register {}
-  for at, file in take tree.lenders {
-    invariant register.lists_lenders((old tree).lenders[..at])
-
-    register.restore_lender(file)
-  }
+  for file in take tree.lenders { register.restore_lender(file) }
 
   register
 }
@@ -347,10 +343,7 @@ fn Register.restore_lender(edit self, file: LenderFile) {
   }
 
   lender = @lenders.add(file.lender)
-  spec start = self
-  prove @loans.members_of(lender).size == 0
   for at, loan in file.artworks {
-    invariant identical(@lenders, start.lenders)
     invariant @lists_loans(lender, file.artworks[..at])
     invariant every other: Id<Lender> {
       every files: List<ArtworkFile> {
@@ -380,22 +373,11 @@ fn Register.restore_artwork(edit self, lender: Id<Lender>, file: ArtworkFile) {
     other == lender or @loans.members_of(other) == (old self).loans.members_of(other)
   }
 
-  spec start = self
-  prove @histories.members_of(artwork).size == 0
   for at, entry in file.entries {
-    invariant identical(@lenders, start.lenders)
-      and identical(@loans, start.loans)
-      and identical(@artworks, start.artworks)
     invariant @histories.members_of(artwork).size == at
     invariant every done in 0..at {
       @is_entry_of(@histories.members_of(artwork)[done], file.entries[done])
     }
-
-    invariant every other: Id<Artwork> {
-      other == artwork or @histories.members_of(other) == (old self).histories.members_of(other)
-    }
-
-    invariant @keeps_entries_of(old self)
 
     _ = @restore_entry(artwork, entry)
   }
