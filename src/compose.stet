@@ -47,10 +47,20 @@ pub fn plan(draft: Draft, sender: Mailbox, limit: Size?) -> Report {
       }
   }
 
+  // Photos that fit in one message aren't split.
+  claim if succeeds and result.messages.size > 1 {
+    sizes = estimate(draft, sender)
+    limit is some(most) and sizes.text_size + sizes.photos.sum(photo => photo.encoded_size) > most
+  }
+
   // It's refused just when something can't fit alone, and the refusal lists every such photo.
   claim if estimate(draft, sender) returns sizes {
     fails
       == (limit is some(most) and not split.each_fits_alone(sizes.photos, sizes.text_size, most))
+  }
+
+  claim if estimate(draft, sender) returns sizes {
+    (fails split.PhotosTooLarge) == (limit is some(most) and sizes.text_size <= most and fails)
   }
 
   claim if fails split.PhotosTooLarge(refusal) {

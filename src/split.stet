@@ -28,6 +28,7 @@ pub data PhotosTooLarge { photos: List<Enclosure>, text_size: Size, limit: Size 
 pub fn divide(photos: [Enclosure], text_size: Size, limit: Size?) -> List<List<Enclosure>> {
   // It's refused only if something can't fit, and the refusal lists every such photo.
   claim fails == (limit is some(most) and not each_fits_alone(photos, text_size, most))
+  claim (fails TextTooLarge) == (limit is some(most) and text_size > most)
   claim if fails PhotosTooLarge(refusal) {
     limit is some(most)
       and refusal.photos == photos.filter(photo => text_size + photo.encoded_size > most)
