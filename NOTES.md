@@ -22,6 +22,7 @@
 5. No lender is sent a report, or a message of one, twice, whatever fails or is run again.
 6. A report is shown as received only if all of its messages were, and every recorded change is
    either in a report or shown as waiting for one.
+7. Every message has a Message-ID of its own, since a mailbox may drop one whose id it has seen.
 
 ## Other rules
 - A report is about one artwork, and has all of its changes that aren't in a report yet. Reports and
@@ -31,6 +32,8 @@
   filled until the next photo doesn't fit, so the order is kept even if that takes more messages.
 - The size estimate is exact for a report with fewer than ten photos. It allows for as many messages
   as there are photos, so with ten or more it can be a few bytes over. It's never under.
+- A message that's sent again, after a refusal or `settle … lost`, keeps its Message-ID, unless its
+  report was forgotten.
 - A server that advertises no limit, or a limit of 0, gets the whole report in one message.
 - Once the lender may have any of a report, its text, address and split are fixed, and its changes
   can't be altered. If the lender turns out to have none of the latest report, it's forgotten.

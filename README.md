@@ -43,28 +43,58 @@ line or setting, and 1 for anything else.
 
 ## What's proved, and what isn't
 
-Proved:
-- When a report is planned, each photo of its changes goes in exactly one message.
-- Photos are divided so that each message's estimated size is within the limit, and the base64 in
-  that estimate follows the spec's formula. They're only split if they don't fit in one message. The
-  division is refused just when the text or a photo can't fit alone, and if the text fits, the
-  refusal lists every photo that can't.
+Proved about the register:
+- No link between lenders, artworks, changes and photos leads to something that has been removed.
+  Every artwork has a lender, every change an artwork, and every photo a change.
+- What's taken from the register to be sent, shown or saved has every change with all of its photos,
+  and nothing else. A register that's built from what was loaded has just what that has. Writing it
+  as JSON and reading it back are only tested.
+- Unless its report is withdrawn or forgotten, a change that's in one can't be altered, and nor can
+  its photos. Recording a change, or correcting one, leaves every other change as it was, and every
+  artwork's reports.
+
+Proved about a new report:
+- It counts every change that's waiting as reported, and no other, and it's addressed to the
+  artwork's lender. That its text describes each of them is only tested.
+- Each photo of those changes is planned for exactly one message.
+- Each message's estimated size is within the limit that was last read from the server. The estimate
+  counts each photo's base64 by the spec's formula. What it counts for headers and text is only
+  tested.
+- The photos are only split if their estimate doesn't fit in one message. The plan is refused for
+  its size just when the text or a photo can't fit alone, and if the text fits, the refusal lists
+  every photo that can't.
+
+Proved about a message, up to where it's handed to the smtp library to be encoded:
+- It states its own number and the report's total, lists just its planned photos, and has the
+  report's text. It attaches just those photos, in order, each with the contents read from its copy.
+- Its Message-ID is a 128-bit hash of its number and its report's token, and each new report's token
+  is made from fresh random bytes. So two messages only share an id if two tokens or two hashes
+  collide.
+
+Proved about sending:
+- The code that talks to the server is given just what was written, and the report's address.
 - A message is only completed if its status was unsent, and after a save that marks it unconfirmed
   has succeeded. While sending, only the server's answer changes that mark. No operation on an
-  artwork's reports takes a received message back.
-- A report only counts as received if all of its messages do, and can only be withdrawn if one of
-  them is unsent.
-- No link between lenders, artworks, changes and photos leads to something that has been removed.
+  artwork's reports takes a received message back, or changes a report's text, address or split.
+- A report counts as received just when it isn't withdrawn and all of its messages are received. It
+  can be withdrawn just when one of them is unsent and none is unconfirmed, and is only forgotten if
+  all of them are unsent.
+- `send` only succeeds if the register, as it was loaded or last saved, has each of the artwork's
+  changes in a report that's received. That it does succeed when the server takes the mail is only
+  tested.
 
 Checked on every call:
 - A message's real size is within the limit that was read, before the server is given any of it.
-- A new report has no change that's in an earlier one, unless that was withdrawn.
 - Each photo has the SHA-256 that it had when it was attached.
 
 Only tested:
-- Reading the server's limit, TLS and signing in, and the rest of the size estimate.
-- Which changes go in a report, and what the messages hold: their numbers, total, text, list of
-  photos and attachments. Python's mail parser reads back full-size ones.
-- Saving and loading the register, and so that each message arrives just once through kills, power
-  cuts, lost replies and two people sending at once.
-- Notes, the other commands, and all that's printed.
+- Talking to the server: reading its limit, TLS, signing in, and telling a refusal from no answer.
+- That the estimate is never under a message's real size, and is exact with fewer than ten photos.
+- The wording of a report, a message's From and To lines, and its encoding. Python's mail parser
+  reads back full-size messages.
+- That a new change never takes the number of one that's in a report, which would hide it.
+- The files on disk, and so that each message arrives just once through kills, power cuts, lost
+  replies and two people sending at once.
+- That after any run of commands, each lender's complete reports have each change and each photo
+  once, and no two messages have the same id.
+- Notes, the command line, and all that's printed.
