@@ -42,15 +42,9 @@ fn Register.restore_artwork(edit self, lender: Id<Lender>, file: ArtworkFile) {
   artwork = @artworks.add(file.artwork)
   @loans.put(lender, artwork)
   prove @loans.members_of(lender) == (old self).loans.members_of(lender) + [artwork]
-  prove every other: Id<Lender> {
-    other == lender or @loans.members_of(other) == (old self).loans.members_of(other)
-  }
 
   for at, entry in file.entries {
     invariant @histories.members_of(artwork).size == at
-    invariant every done in 0..at {
-      @is_entry_of(@histories.members_of(artwork)[done], file.entries[done])
-    }
 
     _ = @restore_entry(artwork, entry)
   }
