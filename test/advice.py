@@ -3,6 +3,7 @@
 import os
 import re
 import socket
+import string
 import subprocess
 import threading
 
@@ -51,6 +52,18 @@ os.environ.update(
 )
 condition("lender", "Tate", "tom@tate.example")
 
-# As it stands, the command doesn't answer for the lender.
-run("sh", "-c", advice_for("L1"))
-assert "Message 1 of 1, unconfirmed" in condition("show", "L1"), condition("show", "L1")
+# An artwork's number may hold anything that a shell or the command line would act on.
+codes = ["L1", "L 1", "Étude", "L.$HOME", "L`echo 1`", "--help"]
+codes += [shape.replace("_", mark) for mark in string.punctuation for shape in ("_1", "L_1")]
+for code in codes:
+    advice = advice_for(code)
+
+    # As it stands, the command doesn't answer for the lender.
+    before = condition("show", "--", code)
+    run("sh", "-c", advice)
+    assert condition("show", "--", code) == before, advice
+
+    # With her answer, it settles this message.
+    ran = run("sh", "-c", f"{advice} lost")
+    assert ran.stdout == "Recorded that message 1 of report 1 was lost.\n", (advice, ran.stderr)
+    assert "Waiting to be sent." in condition("show", "--", code), advice
