@@ -1,6 +1,7 @@
 // Sends a lender whatever it hasn't had about an artwork, and nothing twice.
 import error
 import io
+import shlex
 import smtp
 import system
 import time
@@ -273,7 +274,12 @@ fn over_limit(problem: Str, limit: Size, advice: Str) -> error.Error {
   error.other(system.unquoted_line(message))
 }
 
+// The command is there to be pasted into a shell. It lacks the answer, so it can't give a wrong
+// one.
 fn unconfirmed(code: Str, place: Place) -> error.Error {
-  command: LogLine = "condition settle {code} {place.report} {place.message} received|lost"
-  error.other("{place} may or may not have arrived. Ask the lender, and then run: {command}")
+  operand = "{if code.starts_with("-") { "-- " } else { "" }}{shlex.quote(code)}"
+  command = system.unquoted_line("condition settle {operand} {place.report} {place.message}")
+  error.other(
+    "{place} may or may not have arrived. Ask the lender, and then run this with received or lost at its end: {command}"
+  )
 }

@@ -235,7 +235,7 @@ test "a message that got no answer waits for the lender's word" with scenarios {
   with_three_messages(() => {
     ending = each(Ending.hang_up, :accept_and_hang_up, :accept_and_stall, :accept_and_say("what?"))
     MailServer.set_endings([:accept, ending])
-    question = "message 2 of report 1 may or may not have arrived. Ask the lender, and then run: condition settle L1 1 2 received|lost"
+    question = "message 2 of report 1 may or may not have arrived. Ask the lender, and then run this with received or lost at its end: condition settle L1 1 2"
     expect refusal_of("send L1").ends_with(question)
     expect output_of("list").ends_with("report 1 is unfinished\n")
     expect output_of("show L1").ends_with("""
