@@ -1,0 +1,38 @@
+#!/usr/bin/env python3
+"""Stops `note` while it waits for another command, such as a long send. It runs in an empty folder."""
+import fcntl
+import os
+import signal
+import subprocess
+import time
+
+PROGRAM = os.environ["PROGRAM"]
+
+
+def run(*arguments):
+    return subprocess.run([PROGRAM, *arguments], check=True, capture_output=True, text=True).stdout
+
+
+# Writes a note, stops the command with this signal once the editor has closed, and returns what it
+# printed.
+def stop_note(note, kind):
+    command = subprocess.Popen(
+        [PROGRAM, "note", "L1", "1"],
+        env=os.environ | {"VISUAL": f"echo {note} >"}, stderr=subprocess.PIPE, text=True,
+        preexec_fn=lambda: [signal.signal(usual, signal.SIG_DFL) for usual in (signal.SIGHUP, signal.SIGINT)],
+    )
+    time.sleep(2)
+    command.send_signal(kind)
+    printed = command.communicate(timeout=60)[1]
+    assert command.returncode == -kind, (command.returncode, printed)
+    return printed
+
+
+os.environ.update(CONDITION_DATA="data", TMPDIR=os.getcwd())
+run("lender", "Tate", "tom@tate.example")
+run("artwork", "L1", "--title", "Vase", "--lender", "Tate")
+run("record", "L1", "--what", "Chip", "--where", "Rim")
+
+lock = os.open("data", os.O_RDONLY)
+fcntl.flock(lock, fcntl.LOCK_EX)
+assert "Flaking" in stop_note("Flaking", signal.SIGINT), "the note wasn't printed"
