@@ -7,6 +7,13 @@ import ./store
 
 // The register isn't locked while the editor is open, since that may be for hours.
 pub fn write(folder: Path, code: Str, number: Size) {
+  // The note is on disk before there's any wait for the register.
+  claim before store.lock(_) {
+    last edited returned written
+      and last io.save(_, kept, _) returned _
+      and kept == "{written}\n".bytes
+  }
+
   was = store.load(folder).note(code, number)
   note = edited(was)
   store.update(folder, (edit register) => register.replace_note(code, number, was, note)) catch e {
