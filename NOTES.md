@@ -46,5 +46,6 @@
 - Lenders' names, artworks' numbers and photos' names are matched without regard to case.
 - Names, titles, descriptions and locations are one line each, and addresses are ASCII. A control
   character in a note or a photo's name is shown and sent as U+FFFD, apart from a note's tabs.
-- If a note can't be saved, because it was changed or sent while the editor was open, it's printed.
+- If a note can't be saved, because it was changed or sent while the editor was open, or because of
+  Ctrl-C, it's printed too. Its unsaved-note file stays until the registrar removes it.
 - Commands that change the register take turns, so they wait for a `send` to end.

@@ -22,7 +22,8 @@ Build it with `stet release -o out/condition`, and put the folder out/ on your P
 
 Until a change is sent, you can correct it with `attach`, `detach`, `note` and `discard`.
 `condition --help` lists every command. The exit code is 0 if all went well, 2 for a wrong command
-line or setting, and 1 for anything else.
+line or setting, and 1 for anything else. If `note` fails or is stopped after your editor has closed,
+look for your words in a file named unsaved-note-….txt, in the register's folder.
 
 | Setting | What it's for |
 |-|-|

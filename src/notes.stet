@@ -1,8 +1,10 @@
 // Longer notes, which the registrar writes in her own editor.
 import error
 import io
+import sockets
 import unicode
 import user
+import uuid
 import ./store
 
 // The register isn't locked while the editor is open, since that may be for hours.
@@ -14,13 +16,23 @@ pub fn write(folder: Path, code: Str, number: Size) {
       and kept == "{written}\n".bytes
   }
 
+  // That copy stays until the register has been saved.
+  claim before io.remove(_, _) { store.update returned _ }
+
   was = store.load(folder).note(code, number)
   note = edited(was)
-  store.update(folder, (edit register) => register.replace_note(code, number, was, note)) catch e {
-    // The editor's file is gone by now, so this is the only copy.
+
+  // The editor's file is gone by now, and a `send` may hold the register for minutes.
+  spare: Path = "{folder}/unsaved-note-{uuid.v4(Random.bytes(16))}.txt"
+  _ = sockets.until_signal([:int], 5s, () => {
+    io.save(spare, "{note}\n")
+    store.update(folder, (edit register) => register.replace_note(code, number, was, note))
+  }) catch e {
     io.print_error("Your note wasn't saved. Here it is:\n{note}")
     fail e
   }
+
+  io.remove(spare)
 }
 
 fn edited(note: Str) -> Text {

@@ -1,5 +1,5 @@
 // The data folder, which holds the register as register.json, and a copy of each photo in
-// photos/. Nothing is ever removed from it.
+// photos/. No copy is ever removed.
 import codec
 import error
 import io
