@@ -200,6 +200,23 @@ test "a report that no longer fits is stopped, and can be replaced" with scenari
   })
 }
 
+test "a photo that no longer fits even alone is named, before the report is withdrawn"
+    with scenarios {
+  with_loan(() => {
+    MailServer.set_limit(9000)
+    record_photos([5000, 1500, 5000])
+    MailServer.set_endings([:accept, :defer])
+    _ = refusal_of("send L1")
+    MailServer.set_limit(5000)
+    expect refusal_of("send L1").contains("change-1-3.jpg (5,000 bytes) is too large even alone")
+    expect arrived() == ["1: 1 of 3"]
+
+    MailServer.set_limit(9000)
+    _ = output_of("send L1")
+    expect arrived() == all_three
+  })
+}
+
 test "a report that was refused from the start can be corrected and planned again" with scenarios {
   with_three_messages(() => {
     _ = output_of("lender 'Musée Nord' nobody@nord.example")
