@@ -217,6 +217,41 @@ test "a photo that no longer fits even alone is named, before the report is with
   })
 }
 
+type FewSizes = List<PhotoSize> where 1 <= it.size <= 5
+type Slack = Int where -2 <= it <= 2
+
+// A first report, which all arrives, shows how large each photo's message is. The limit then drops
+// to about the size of one of them, partway through a second report that's just like it.
+test "the rest of a report goes if it fits, or else just the photos that can't are named" (
+  sizes: FewSizes,
+  choice: Size,
+  slack: Slack,
+) with scenarios {
+  with_loan(() => {
+    // No two of these fit in one message.
+    large: List<Size> = [8000] + sizes.map(size => Size(size + 5000))
+    MailServer.set_limit(14_000)
+    record_photos(large)
+    _ = output_of("send L1")
+    needed = MailServer.inbox()[1..].map(letter => letter.text.size)
+    expect needed.size == sizes.size
+
+    record_photos(large)
+    MailServer.set_endings([:accept, :defer])
+    _ = refusal_of("send L1")
+    limit = needed[choice % needed.size] + slack
+    MailServer.set_limit(limit)
+    ran = run_command("send L1")
+    for index, size in needed {
+      expect ran.stderr.contains("change-2-{index + 2}.jpg") == (size > limit)
+    }
+
+    does_fit = needed.all(size => size <= limit)
+    expect (ran.exit_code == 0) == does_fit and not ran.stderr.contains("change-2-1.jpg")
+    expect arrived().size == large.size + if does_fit { large.size } else { 1 }
+  })
+}
+
 test "a report that was refused from the start can be corrected and planned again" with scenarios {
   with_three_messages(() => {
     _ = output_of("lender 'Musée Nord' nobody@nord.example")
