@@ -37,7 +37,7 @@ look for your words in a file named unsaved-note-….txt, in the register's fold
 
 | What happened | What to do |
 |-|-|
-| A photo is too large even alone. None of that report has gone. | Use a server with a higher limit, or take it out: for change-1-raking.jpg, `condition detach L.2027.4 1 raking.jpg`. |
+| A photo is too large even alone. | Use a server with a higher limit, or take it out: for change-1-raking.jpg, `condition detach L.2027.4 1 raking.jpg`. If part of its report went earlier, withdraw that first. |
 | The server refused a message, or couldn't be reached. | Run `send` again. It goes on from that message. |
 | A message may or may not have arrived. | Ask the lender. For message 2 of report 1, run `condition settle L.2027.4 1 2 lost`, or `received`, and then `send`. |
 | The rest of a report can never go, as when the limit has dropped. | Run `condition withdraw L.2027.4 1`, and then `send`. The new report says that it replaces the old one. |

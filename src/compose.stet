@@ -240,6 +240,11 @@ fn text_size(report: Report, sender: Mailbox, photo_count: Size) -> Size {
   size_without_photos(mail_for(report, sender, most, most, listing))
 }
 
+// The same for one message of a report that has been planned, whose numbers are known.
+pub fn planned_text_size(report: Report, number: Size, sender: Mailbox) -> Size {
+  size_without_photos(mail_for(report, sender, number, report.messages.size, ""))
+}
+
 // Returns true if the report's text goes as quoted-printable, in which an = takes three bytes.
 fn is_text_quoted(report: Report, sender: Mailbox) -> Bool {
   size_without_photos(mail_for(report, sender, 1, 1, "="))

@@ -65,6 +65,7 @@ pub fn send(folder: Path, code: Str, server: Server, today: time.Date) {
 
     if report.is_withdrawn or report.numbers_with(:unsent).is_empty() { continue }
     limit = server.size_limit(report.email)
+    check_remaining_photos(report, index + 1, server, limit)
     send_report(edit locked, code, edit outbox, index + 1, server, limit)
   }
 
@@ -122,6 +123,30 @@ fn plan(draft: Draft, server: Server, limit: Size?) -> Report {
       }
       smtp.MessageError(why) => fail why
     }
+  }
+}
+
+// The limit may have dropped since the report was planned. As with a new report, each photo that's
+// too large even alone is named, and nothing goes.
+fn check_remaining_photos(report: Report, number: Size, server: Server, limit: Size?) {
+  most = limit else return
+  var do_all_fit = true
+  for message in report.numbers_with(:unsent) {
+    text_size = compose.planned_text_size(report, message, server.sender)
+    if text_size > most { continue }  // No photo is to blame, and `send_message` refuses it.
+    for photo in report.messages[message - 1].photos {
+      if text_size + photo.encoded_size <= most { continue }
+      report_too_large(photo, text_size)
+      do_all_fit = false
+    }
+  }
+
+  if not do_all_fit {
+    fail over_limit(
+      "the rest of report {number} wasn't sent",
+      most,
+      "Withdraw the report and detach those photos",
+    )
   }
 }
 
