@@ -70,6 +70,14 @@ test "a change is never recorded without one of its photos" with scenarios {
   })
 }
 
+test "a photo with a Hebrew name can be taken out by that name" with scenarios {
+  with_loan(() => {
+    name = "סדק\u{200f}.jpg"
+    write_file(name, "photo")
+    _ = output_of("{crack} '{name}'") + output_of("detach L1 1 '{name}'")
+  })
+}
+
 test "an artwork, a change or a photo that isn't there is named" with scenarios {
   with_loan(() => {
     _ = output_of("{crack} a.jpg")
