@@ -1,6 +1,8 @@
 // These tests run the real main on a simulated machine.
+import shlex
 import server/scenarios { check_all_or_nothing, check_concurrent, read_file, write_file }
 import ./fake_server { FakeServer, MailServer }
+import ./fields { Line }
 import ./scene { crack, output_of, refusal_of, with_loan }
 
 with MailServer = FakeServer.new()
@@ -75,6 +77,31 @@ test "a photo with a Hebrew name can be taken out by that name" with scenarios {
     name = "סדק\u{200f}.jpg"
     write_file(name, "photo")
     _ = output_of("{crack} '{name}'") + output_of("detach L1 1 '{name}'")
+  })
+}
+
+type Letters = List<Char> where it.size <= 8
+
+// Drawn characters are seldom direction marks or controls, so each of those is added in turn.
+test "a photo keeps any name that could be typed, and any other is made printable" (
+  letters: Letters,
+) with scenarios {
+  with_loan(() => {
+    var name = "a"
+    for c in letters {
+      if c is not '/' | '\u{0}' { name.push_char(c) }
+    }
+
+    name.add(each("", "\u{200e}", "\u{200f}", "\u{61c}", "\u{202e}", "\t", "\n") + ".jpg")
+    write_file(name, "photo")
+    _ = output_of("{crack} {shlex.quote(name)}")
+    var shown = ""
+    for c in name.chars {
+      shown.push_char(if Line.of("a{c}") is none { '\u{fffd}' } else { c })
+    }
+
+    expect output_of("show L1").contains("  Photo: {shown} (5 bytes)\n")
+    _ = output_of("detach L1 1 {shlex.quote(shown)}")
   })
 }
 
