@@ -20,7 +20,7 @@ fn is_control(c: Char) -> Bool {
   c.is_unsafe_to_print() and c is not '\u{200e}' | '\u{200f}' | '\u{61c}'
 }
 
-// Replaces the control characters in one line of a note, apart from its tabs.
+// Replaces the control characters in one line of text, apart from its tabs.
 pub fn printable(line: Str) -> Text {
   var text = ""
   for c in line.chars {

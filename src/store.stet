@@ -4,7 +4,6 @@ import codec
 import error
 import io
 import json
-import printf
 import settings
 import sha256
 import system
@@ -90,7 +89,7 @@ pub fn keep_photo(folder: Path, original: Path) -> Photo {
   contents = io.read(original)
   if contents.is_empty() { fail error.other("{original} is empty, so it isn't a photo") }
   file_name = original.name() else panic("a file that was read has a name")
-  name = Line.of(printf.replace_control_chars(file_name.bytes.utf8_lossy()))
+  name = Line.of(fields.printable(file_name.bytes.utf8_lossy()).replace("\t", "\u{fffd}"))
     else fail error.other("{original} needs a name that isn't blank")
 
   photo = Photo { name, digest: digest_of(contents), size: contents.size }
