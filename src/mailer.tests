@@ -17,6 +17,10 @@ test "a server may have no limit" {
   expect advertised_limit("250 size 5\r\n") is none  // That's a server named size.
 }
 
+test "a server that states several limits means the lowest" {
+  expect limit_in("250-SIZE {each(9000, 0)}\r\n250 SIZE 5000") == 5000
+}
+
 test "any limit reads back" (limit: Size) {
   expect limit_in("250 SIZE {limit}") == if limit == 0 { none } else { limit }
 }
