@@ -25,6 +25,46 @@ test "any limit reads back" (limit: Size) {
   expect limit_in("250 SIZE {limit}") == if limit == 0 { none } else { limit }
 }
 
+table Offer    | text: Str                   | limit: Size? {
+  nothing      | ""                          | none
+  help         | "HELP"                      | none
+  bare         | "SIZE"                      | none
+  zero         | "SIZE 0"                    | none
+  low          | "SIZE 5"                    | 5
+  wordy        | "SIZE  7 bytes"             | 7
+  high         | "size 9"                    | 9
+  not_a_number | "SIZE 1M"                   | none
+  huge         | "SIZE 99999999999999999999" | none
+}
+
+// Returns true if the library's client goes on with a message of this size, after this reply.
+fn is_allowed(size: Size, reply: Str) -> Bool {
+  address = fields.address_of("ann@city.example")
+  options = smtp.Options { start_tls: :never, size }
+  var client = smtp.Client.new("city.example", address, [address], options) else panic("valid")
+  var out = List<u8>()
+  _ = client.read("220 mx.example\r\n", edit out)
+  client.read(reply, edit out) is :need_input
+}
+
+test "a size is within the limit just when every SIZE line allows it, and the library then agrees" (
+  name: Offer,
+  offers: List<Offer>,
+) {
+  ending = each("\r\n", "\n")
+  lines = [name] + offers
+  var reply = ""
+  for index, line in lines {
+    reply.add("250{if index + 1 == lines.size { " " } else { "-" }}{line.text}{ending}")
+  }
+
+  for size in 0..=10 {
+    fits = size <= (advertised_limit(reply) else size)
+    expect fits == offers.all(offer => size <= (offer.limit else size))
+    expect not fits or is_allowed(size, reply)
+  }
+}
+
 test "no reply makes the reader panic" (reply: List<u8>) {
   _ = advertised_limit(concat(["250-a\r\n250", reply]))
 }
