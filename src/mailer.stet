@@ -63,20 +63,22 @@ pub fn Server.size_limit(self, to: Email) -> Size? {
   advertised_limit(session.hello_reply)
 }
 
-// Reads the SIZE line of a reply to EHLO (RFC 1870), which `smtp.Client` doesn't give out. A limit
-// of 0 means that there's none, and one that's too large for a Size is as good as none.
+// Reads the SIZE line of a reply to EHLO (RFC 1870), which `smtp.Client` doesn't give out. If there
+// are several, the lowest counts.
 fn advertised_limit(reply: [u8]) -> Size? {
-  lines = reply.split('\n').filter(line => line.starts_with("250") and line.size > 4)
+  lines = reply.split('\n').filter(line => line.starts_with("250"))
 
   // The first line has the server's name, and each of the others has an extension.
-  for index, line in lines {
-    [keyword, digits, ..] = line[4..].words().list() else continue
-    if index == 0 or not keyword.equals_no_case_ascii("SIZE") { continue }
-    limit = try Size.of(try digits.parse_digits(10))
-    return if limit == 0 { none } else { limit }
-  }
+  extensions = try lines.slice(1, lines.size)
+  extensions.filter_map(line => limit_on(line)).min()
+}
 
-  none
+// A limit of 0 means that there's none, and one that's too large for a Size is as good as none.
+fn limit_on(line: [u8]) -> Size? {
+  [keyword, digits, ..] = (try line.slice(4, line.size)).words().list() else return none
+  if not keyword.equals_no_case_ascii("SIZE") { return none }
+  limit = try Size.of(try digits.parse_digits(10))
+  if limit == 0 { none } else { limit }
 }
 
 // A message that the server has all of, but for the line that ends it. If this is dropped, the
