@@ -21,6 +21,7 @@ class Server:
     def __init__(self, is_implicit):
         self.is_implicit = is_implicit
         self.inbox = []
+        self.refuses_after = None  # This many lines of a message, and then it hangs up.
         self.tls = ssl.SSLContext(ssl.PROTOCOL_TLS_SERVER)
         self.tls.load_cert_chain("server.pem", "server.key")
         self.listener = socket.create_server(("127.0.0.1", 0))
@@ -58,6 +59,11 @@ class Server:
                 client.sendall(b"250 ok\r\n" if is_signed_in else b"530 sign in first\r\n")
             elif verb == b"DATA":
                 client.sendall(b"354 go on\r\n")
+                if self.refuses_after is not None:
+                    for _ in range(self.refuses_after):
+                        lines.readline()
+                    client.sendall(b"552 5.2.2 mailbox is full\r\n")
+                    break
                 body = iter(lines.__next__, b".\r\n")
                 self.inbox.append(b"".join(line.removeprefix(b".") for line in body))
                 client.sendall(b"250 queued\r\n")
@@ -151,3 +157,9 @@ record("L2", photos)
 run("send", "L2", SMTP_SERVER=server.address, SMTP_TLS="implicit")
 assert len(server.inbox) == 3, len(server.inbox)
 check_report(server.inbox, photos)
+
+# A refusal that comes while a message is still being written is passed on.
+record("L3", {"large.jpg": os.urandom(15_000_000)})
+server.refuses_after = 1
+ran = run("send", "L3", exit_code=1, SMTP_SERVER=server.address, SMTP_TLS="implicit")
+assert "mailbox is full" in ran.stderr, ran.stderr
