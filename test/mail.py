@@ -158,8 +158,12 @@ run("send", "L2", SMTP_SERVER=server.address, SMTP_TLS="implicit")
 assert len(server.inbox) == 3, len(server.inbox)
 check_report(server.inbox, photos)
 
-# A refusal that comes while a message is still being written is passed on.
-record("L3", {"large.jpg": os.urandom(15_000_000)})
-server.refuses_after = 1
-ran = run("send", "L3", exit_code=1, SMTP_SERVER=server.address, SMTP_TLS="implicit")
-assert "mailbox is full" in ran.stderr, ran.stderr
+# Wherever in a message the server refuses it, its words are passed on, and the change still waits.
+os.environ.update(SMTP_SERVER=server.address, SMTP_TLS="implicit")
+for size in 100, 200_000, 15_000_000:
+    code = f"L{size}"
+    record(code, {"crack.jpg": os.urandom(size)})
+    for server.refuses_after in 0, 1, size // 114, size // 57:
+        stderr = run("send", code, exit_code=1).stderr
+        assert stderr == 'condition: the server refused: 552 "5.2.2 mailbox is full"\n', stderr
+        assert "Waiting to be sent." in run("show", code).stdout
