@@ -109,7 +109,7 @@ pub fn Transfer.finish(take self) -> Outcome {
     final_reply_timeout,
     () => while session.step is :need_input { session.exchange() },
   ) catch e {
-    return :unknown(e)
+    if session.step is not :failed(_) { return :unknown(e) }
   }
 
   session.say_last(copy session.out)
@@ -209,8 +209,17 @@ fn Session.exchange(edit self) {
 }
 
 fn Session.flush(edit self) {
-  if not @out.is_empty() { @connection.add(@out) }
+  if @out.is_empty() { return }
+  @connection.add(@out) catch e { fail @parting_refusal() else e }
   @out.clear()
+}
+
+// A server may refuse a message while it's still arriving, and then hang up.
+fn Session.parting_refusal(edit self) -> error.Error? {
+  reply = try (tasks.limit_waits(1s, () => @connection.next()) catch _ { return none })
+  :failed(:refused) = @client.read(reply, edit @out) else return none
+  @step = :failed(:refused)
+  explain(@client, :refused)
 }
 
 // Saying goodbye is only a courtesy, so it doesn't matter if the server has gone.
