@@ -273,6 +273,15 @@ test "a photo whose copy is damaged stops the whole report" with scenarios {
   })
 }
 
+test "a register that has lost count of its changes can't hide a new one" with scenarios {
+  with_loan(() => {
+    _ = output_of(crack) + output_of("send L1")
+    saved = read_file("data/register.json") else panic("it was saved")
+    write_file("data/register.json", saved.replace(`"changes_recorded": 1,`, ""))
+    expect refusal_of(crack).starts_with("the register is damaged")
+  })
+}
+
 test "a missing or wrong setting is explained" with scenarios {
   with_three_messages(() => {
     expect refusal_of("SMTP_SERVER= send L1", 2).contains("SMTP_SERVER")
