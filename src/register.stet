@@ -118,6 +118,11 @@ pub fn Register.record(edit self, code: Str, take finding: Finding) -> Size {
 
   claim every change: Id<Change> { @keeps_change(change, old self) }
 
+  // No report has that number, so the change waits to be sent.
+  claim if succeeds {
+    @artworks.at((old self).find_artwork(code)).outbox.is_waiting(result)
+  }
+
   artwork = @find_artwork(code)
   number = @artworks.at(artwork).changes_recorded + 1
   @artworks.at(artwork).changes_recorded = number
