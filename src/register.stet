@@ -71,6 +71,7 @@ pub type Refusal =
   | no_photo(Text)
   | photo_exists(Text)
   | note_changed
+  | miscounted(next: Size)
   | already_reported(report: Size)
 
 pub Refusal is Shown {
@@ -83,6 +84,8 @@ pub Refusal is Shown {
       :no_photo(name) => "that change has no photo {name}"
       :photo_exists(name) => "a change can't have two photos named {name}"
       :note_changed => "someone else changed the note while it was being edited"
+      :miscounted(next) =>
+        "the register is damaged: change {next} was reported, but isn't counted in changes_recorded"
       :already_reported(report) => "that change went out in report {report}, so record a new one"
     }
   }
@@ -125,6 +128,7 @@ pub fn Register.record(edit self, code: Str, take finding: Finding) -> Size {
 
   artwork = @find_artwork(code)
   number = @artworks.at(artwork).changes_recorded + 1
+  if @artworks.at(artwork).outbox.report_of(number) is not none { fail Refusal.miscounted(number) }
   @artworks.at(artwork).changes_recorded = number
   @histories.put(artwork, @changes.add(Change { number, finding }))
   number
