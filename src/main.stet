@@ -19,6 +19,7 @@ claim never uses sending.send_report except [sending.send]
 claim never uses sending.send_message except [sending.send_report]
 claim never uses Server.start except [sending.send_message]
 claim never uses mailer.Transfer.finish except [sending.send_message]
+claim never uses store.Locked.save_outbox except [sending.send_message]
 
 // Records changes in the condition of borrowed artworks, and emails them to the lenders.
 type Command =

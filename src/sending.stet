@@ -41,6 +41,10 @@ pub fn send(folder: Path, code: Str, server: Server, today: time.Date) {
     last Server.size_limit returned limit and if limit is some(most) { message.size <= most }
   }
 
+  // It reads and writes the record of just this artwork.
+  claim before Register.loan(_, asked) { asked == code }
+  claim before Locked.save_outbox(_, saved_code, _) { saved_code == code }
+
   // It only succeeds if each of the artwork's changes is in a report that has all been received.
   claim if succeeds {
     any Register.loan returned (_, file) {
@@ -256,6 +260,24 @@ fn send_message(
   claim before Outbox.settle(_, _, has_arrived) {
     last Transfer.finish returned outcome
       and if has_arrived { outcome is :accepted } else { outcome is :refused(_) }
+  }
+
+  // The same holds of all that's saved, even on the way to a failure. Other messages keep their
+  // statuses, apart from the unsent ones of a report that's forgotten.
+  claim before Locked.save_outbox(_, saved_code, saved) {
+    saved_code == code
+      and (saved.status(place) is some(:unconfirmed)
+        or (last Transfer.finish returned outcome
+          and if saved.status(place) is some(:received) {
+            outcome is :accepted
+          } else {
+            outcome is :refused(_)
+          }))
+      and every other: Place {
+        other == place
+          or saved.status(other) == (old outbox).status(other)
+          or (saved.status(other) is none and (old outbox).status(other) is some(:unsent))
+      }
   }
 
   claim if succeeds {
