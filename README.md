@@ -22,8 +22,8 @@ Build it with `stet release -o out/condition`, and put the folder out/ on your P
 
 Until a change is sent, you can correct it with `attach`, `detach`, `note` and `discard`.
 `condition --help` lists every command. The exit code is 0 if all went well, 2 for a wrong command
-line or setting, and 1 for anything else. If `note` fails or is stopped after your editor has closed,
-look for your words in a file named unsaved-note-….txt, in the register's folder.
+line or setting, and 1 for anything else. If `note` fails or is stopped after your editor has
+closed, look for your words in a file named unsaved-note-….txt, in the register's folder.
 
 | Setting | What it's for |
 |-|-|
@@ -54,6 +54,9 @@ Proved about the register:
   its photos. Recording a change, or correcting one, leaves every other change as it was, and every
   artwork's reports.
 
+Proved about a note: it's written to a file before there's any wait for the register, and that file
+isn't removed until a save of the register has succeeded.
+
 Proved about a new report:
 - It counts every change that's waiting as reported, and no other, and it's addressed to the
   artwork's lender. That its text describes each of them is only tested.
@@ -62,8 +65,8 @@ Proved about a new report:
   counts each photo's base64 by the spec's formula. What it counts for headers and text is only
   tested.
 - The photos are only split if their estimate doesn't fit in one message. The plan is refused for
-  its size just when the text or a photo can't fit alone, and if the text fits, the refusal lists
-  every photo that can't.
+  its size just when the text or a photo can't fit alone by that estimate, and if the text fits, the
+  refusal lists every photo that can't.
 
 Proved about a message, up to where it's handed to the smtp library to be encoded:
 - It states its own number and the report's total, lists just its planned photos, and has the
@@ -87,15 +90,17 @@ Proved about sending:
 Checked on every call:
 - A message's real size is within the limit that was read, before the server is given any of it.
 - Each photo has the SHA-256 that it had when it was attached.
+- A new change's number isn't in a report, which would hide it.
 
 Only tested:
 - Talking to the server: reading its limit, TLS, signing in, and telling a refusal from no answer.
 - That the estimate is never under a message's real size, and is exact with fewer than ten photos.
 - The wording of a report, a message's From and To lines, and its encoding. Python's mail parser
   reads back full-size messages.
-- That a new change never takes the number of one that's in a report, which would hide it.
+- That a photo is named if it stops fitting after part of its report has gone.
+- That an artwork is put under the lender that was named, and a new address goes to the right one.
 - The files on disk, and so that each message arrives just once through kills, power cuts, lost
-  replies and two people sending at once.
+  replies and two people sending at once from one machine.
 - That after any run of commands, each lender's complete reports have each change and each photo
   once, and no two messages have the same id.
-- Notes, the command line, and all that's printed.
+- The rest of how notes work, the command line, and all that's printed.
