@@ -321,8 +321,7 @@ fn over_limit(problem: Str, limit: Size, advice: Str) -> error.Error {
   error.other(system.unquoted_line(message))
 }
 
-// The command is there to be pasted into a shell. It lacks the answer, so it can't give a wrong
-// one.
+// The command is for pasting into a shell. It lacks the answer, so it can't give a wrong one.
 fn unconfirmed(code: Str, place: Place) -> error.Error {
   operand = "{if code.starts_with("-") { "-- " } else { "" }}{shlex.quote(code)}"
   command = system.unquoted_line("condition settle {operand} {place.report} {place.message}")

@@ -1,5 +1,5 @@
 #!/usr/bin/env python3
-"""Stops `note` while it waits for another command, such as a long send. It runs in an empty folder."""
+"""Stops `note` while it waits for another command, such as a send. It runs in an empty folder."""
 import fcntl
 import os
 import pathlib
@@ -14,6 +14,12 @@ def run(*arguments):
     return subprocess.run([PROGRAM, *arguments], check=True, capture_output=True, text=True).stdout
 
 
+# A script that's run in the background inherits these as ignored.
+def stop_ignoring_signals():
+    for kind in signal.SIGHUP, signal.SIGINT:
+        signal.signal(kind, signal.SIG_DFL)
+
+
 def kept_notes():
     return [path.read_text() for path in pathlib.Path("data").glob("unsaved-note-*.txt")]
 
@@ -24,7 +30,7 @@ def stop_note(note, kind):
     command = subprocess.Popen(
         [PROGRAM, "note", "L1", "1"],
         env=os.environ | {"VISUAL": f"echo {note} >"}, stderr=subprocess.PIPE, text=True,
-        preexec_fn=lambda: [signal.signal(usual, signal.SIG_DFL) for usual in (signal.SIGHUP, signal.SIGINT)],
+        preexec_fn=stop_ignoring_signals,
     )
     deadline = time.monotonic() + 20
     while f"{note}\n" not in kept_notes() and time.monotonic() < deadline:
